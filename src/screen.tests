@@ -1,0 +1,66 @@
+import ./helpers { draw }
+
+test "text lands in the cells that it was sent to" {
+  screen = draw("6x3", "ab\u{1b}[3;5Hcd")
+  expect [1, 2, 3].map(row => screen.row_text(row)) == ["ab    ", "      ", "    cd"]
+}
+
+test "a wide character takes two cells, and a mark takes none" {
+  expect draw("6x1", "日e\u{301}x").lines[0].map(cell => cell.text)
+    == ["日", "", "e\u{301}", "x", " ", " "]
+}
+
+test "cells that look the same are equal" {
+  expect draw("4x1", "\u{1b}[1;31m  ") == draw("4x1", "")
+  expect draw("4x1", "\u{1b}[31;44ma") == draw("4x1", "\u{1b}[38;5;1;48;5;4ma")
+}
+
+test "a space that can be seen isn't blank" {
+  expect draw("4x1", "\u{1b}[{each(4, 7, 9, 44)}m ") != draw("4x1", "")
+}
+
+table Piece | text: Str {
+  letter    | "a"
+  space     | " "
+  wide      | "日"
+  mark      | "\u{301}"
+  heart     | "❤"
+  selector  | "\u{fe0f}"
+  emoji     | "👩"
+  joiner    | "\u{200d}"
+  skin      | "🏽"
+  flag_half | "🇩"
+  consonant | "क"
+  virama    | "\u{94d}"
+  prefix    | "\u{600}"
+  jamo      | "\u{1100}"
+  invisible | "\u{200b}"
+  red       | "\u{1b}[31m"
+  plain     | "\u{1b}[m"
+  back      | "\u{8}"
+  forward   | "\u{1b}[C"
+  delete    | "\u{1b}[P"
+  home      | "\r"
+}
+
+test "a character keeps its column whatever comes before it" (pieces: List<Piece>) {
+  screen = draw("8x2", pieces.map(piece => piece.text).join("") + "\u{1b}[1;8H|")
+  expect screen.cell(1, 8).text == "|"
+}
+
+test "a sign that Unicode joins to the next character still has its own cell" {
+  expect draw("2x1", "a\u{600}|").cell(1, 2).text == "|"
+}
+
+test "the parts of an emoji are joined only if they were sent together" {
+  expect draw("6x1", "👍🏽|").cell(1, 3).text == "|"
+  expect draw("6x1", "👍\u{1b}[1;3H🏽|").cell(1, 5).text == "|"
+  expect draw("6x1", "❤\u{1b}[P🏽|").cell(1, 4).text == "|"
+  expect draw("6x1", " 🏽\u{200d}|").cell(1, 4).text == "|"
+  expect draw("6x1", "aa❤|\r❤\u{fe0f}\u{200d}").cell(1, 4).text == "|"
+}
+
+test "any output gives a screen of the window's size" (pieces: List<Piece>, noise: Text) {
+  text = pieces.map(piece => piece.text).join("")
+  expect draw("5x3", text + noise + text).lines.all(line => line.size == 5)
+}
