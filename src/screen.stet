@@ -5,8 +5,9 @@ import ./window { Window }
 
 const joiner: Char = '\u{200d}'
 
-// `text` is one character with its marks. It's empty in the later cells of a wide character.
-pub data Cell { text: Text = " ", style: tui.Style = tui.Style {} }
+// `text` is one character with its marks. Both cells of a wide character have it, so that both
+// differ when it's replaced.
+pub data Cell { text: Text = " ", style: tui.Style = tui.Style {}, is_right_half: Bool = false }
 
 pub type Screen { pub readonly window: Window, pub readonly lines: List<List<Cell>> }
   where lines.size == window.rows, lines.all(line => line.size == window.columns)
@@ -29,7 +30,10 @@ pub fn Screen.row_text(self, row: Int) -> Text { text_of(@lines[row - 1]) }
 
 pub fn text_of(cells: [Cell]) -> Text {
   var text = ""
-  for cell in cells { text.add(cell.text) }
+  for cell in cells {
+    if not cell.is_right_half { text.add(cell.text) }
+  }
+
   text
 }
 
@@ -43,7 +47,7 @@ fn cells_of(frame: tui.Frame, row: Int, runs: [tui.Run]) -> List<Cell> {
         plain_character(rest) else measure_character(frame, row, cells.size + 1, bytes_done)
       style = appearance(rest[..size], run.style)
       cells.push(Cell { text: rest[..size], style })
-      cells.grow_by(width - 1, Cell { text: "", style })
+      cells.grow_by(width - 1, Cell { text: rest[..size], style, is_right_half: true })
       rest = rest[size..]
       bytes_done += size
     }

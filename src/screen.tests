@@ -7,7 +7,7 @@ test "text lands in the cells that it was sent to" {
 
 test "a wide character takes two cells, and a mark takes none" {
   expect draw("6x1", "日e\u{301}x").lines[0].map(cell => cell.text)
-    == ["日", "", "e\u{301}", "x", " ", " "]
+    == ["日", "日", "e\u{301}", "x", " ", " "]
 }
 
 test "cells that look the same are equal" {

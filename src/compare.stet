@@ -1,0 +1,81 @@
+// Finds the cells in which two screens of one size differ.
+import ./regions { Region, is_changeable }
+import ./screen { Screen }
+import ./window { Span }
+
+// Neighboring cells of one row.
+pub data Stretch { row: Int, columns: Span }
+
+pub spec fn differs_at(a: Screen, b: Screen, changeable: [Region], row: Int, column: Int) -> Bool {
+  a.window == b.window
+    and 1 <= row <= a.window.rows
+    and 1 <= column <= a.window.columns
+    and a.lines[row - 1][column - 1] != b.lines[row - 1][column - 1]
+    and not is_changeable(changeable, a.window, row, column)
+}
+
+// Whether the stretch has cells, and each is on the screen, differs, and isn't changeable.
+spec fn all_differ(a: Screen, b: Screen, changeable: [Region], stretch: Stretch) -> Bool {
+  stretch.columns.first <= stretch.columns.last
+    and every column in stretch.columns.first..=stretch.columns.last {
+      differs_at(a, b, changeable, stretch.row, column)
+    }
+}
+
+spec fn names(stretches: [Stretch], row: Int, column: Int) -> Bool {
+  any stretch in stretches { stretch.row == row and stretch.columns.has(column) }
+}
+
+// Returns the stretches in reading order.
+pub fn differences(a: Screen, b: Screen, changeable: [Region]) -> List<Stretch> {
+  require a.window == b.window
+  claim every stretch in result { all_differ(a, b, changeable, stretch) }
+  claim every row: Int, column: Int {
+    if differs_at(a, b, changeable, row, column) { names(result, row, column) }
+  }
+
+  var found = List<Stretch>()
+  for row in 1..a.window.rows + 1 {
+    invariant every stretch in found { all_differ(a, b, changeable, stretch) }
+    invariant every above: Int, column: Int {
+      if above < row and differs_at(a, b, changeable, above, column) { names(found, above, column) }
+    }
+
+    found.append(differences_in_row(a, b, changeable, row))
+  }
+
+  found
+}
+
+fn differences_in_row(a: Screen, b: Screen, changeable: [Region], row: Int) -> List<Stretch> {
+  require a.window == b.window and 1 <= row <= a.window.rows
+  claim every stretch in result { all_differ(a, b, changeable, stretch) }
+  claim every column: Int {
+    if differs_at(a, b, changeable, row, column) { names(result, row, column) }
+  }
+
+  var found = List<Stretch>(), column = 1
+  while column <= a.window.columns {
+    invariant every stretch in found { all_differ(a, b, changeable, stretch) }
+    invariant every left: Int {
+      if left < column and differs_at(a, b, changeable, row, left) { names(found, row, left) }
+    }
+
+    first = column
+    while column <= a.window.columns
+        and a.cell(row, column) != b.cell(row, column)
+        and not is_changeable(changeable, a.window, row, column) {
+      invariant every left in first..column { differs_at(a, b, changeable, row, left) }
+
+      column += 1
+    }
+
+    if column > first {
+      found.push(Stretch { row, columns: Span { first, last: column - 1 } })
+    }
+
+    column += 1
+  }
+
+  found
+}
