@@ -1,0 +1,207 @@
+// Reads a plan: the command, the sizes, the keys and the claims. README.md describes its lines.
+import shlex
+import time
+import extra/tui
+import ./labels { Alignment, Expectation, Label }
+import ./regions { Band, Offset, Region }
+import ./routes { Bounds }
+import ./window { Extent, Window, parse_extent }
+
+pub data Plan {
+  command: List<Text>,
+  sizes: List<Window>,  // These are sorted by height and then width, with no repeats.
+  bounds: Bounds,
+  script: Script,
+}
+
+// What's done and checked at each size.
+pub data Script {
+  steps: List<Step> = [],
+  detours: List<List<Window>> = [],
+  claims: List<Claim> = [],
+  changeable: List<Region> = [],
+  quiet: Duration = 200ms,
+  timeout: Duration = 5s,
+}
+
+pub type Step = press(tui.Keystroke) | write(Text) | wait_for(Label)
+
+// `source` is the plan's line, for the report. The claim applies to windows that `from` fits in.
+pub data Claim { source: Text, expectation: Expectation, from: Window? = none }
+
+pub fn Claim.applies_to(self, window: Window) -> Bool {
+  if @from is some(least) { least.fits_in(window) } else { true }
+}
+
+// `line` is none if the plan as a whole is at fault.
+pub data PlanError { line: Int? = none, message: Text }
+
+type Draft {
+  command: List<Text> = [],
+  columns: List<Extent> = [],
+  rows: List<Extent> = [],
+  sizes: List<Window> = [],
+  script: Script = Script {},
+}
+
+pub fn parse(text: Str) -> Plan {
+  var draft = Draft {}
+  for index, line in text.lines() {
+    draft.add_line(line.trim()) catch e { fail PlanError { line: index + 1, message: e.message } }
+  }
+
+  draft.finish()
+}
+
+fn mistake(message: Str) -> PlanError { PlanError { message } }
+
+fn Draft.add_line(edit self, line: Str) {
+  words = shlex.split(line, skip_comments: true) else fail mistake("a quote isn't closed")
+  keyword = words.first() else return
+  values = words[1..]
+  if values.is_empty() {
+    fail mistake("expected a keyword and its values, as in: press enter")
+  }
+
+  match keyword {
+    "run" => {
+      if not @command.is_empty() { fail mistake("a plan has only one run line") }
+      @command = copy values
+    }
+    "columns" => for value in values { @columns.append(parse_extents(value)) }
+    "rows" => for value in values { @rows.append(parse_extents(value)) }
+    "sizes" => @sizes.append(values.map(parse_window))
+    "via" => @script.detours.push(values.map(parse_window))
+    "press" => @script.steps.append(values.map(value => Step.press(parse_key(value))))
+    "type" => @script.steps.push(:write(only(values)))
+    "wait" => @script.steps.push(:wait_for(parse_label(only(values))))
+    "changeable" => @script.changeable.push(parse_region(values))
+    "quiet" => @script.quiet = parse_time(only(values))
+    "timeout" => @script.timeout = parse_time(only(values))
+    "from" => {
+      if values.size < 3 {
+        fail mistake("expected a size and a claim, as in: from 60x1 once OK")
+      }
+
+      from = parse_window(values[0])
+      expectation = parse_expectation(values[1], values[2..])
+      @script.claims.push(Claim { source: line, expectation, from })
+    }
+    else =>
+      @script.claims.push(Claim { source: line, expectation: parse_expectation(keyword, values) })
+  }
+}
+
+fn Draft.finish(take self) -> Plan {
+  if @command.is_empty() {
+    fail mistake("it needs a run line, as in: run vim notes.txt")
+  }
+
+  if @columns.is_empty() != @rows.is_empty() { fail mistake("columns and rows need each other") }
+  if @script.timeout <= @script.quiet { fail mistake("timeout has to be longer than quiet") }
+
+  var sizes = @rows.flat_map(rows => @columns.map(columns => Window { columns, rows })) + @sizes
+  sizes.sort_by(window => (window.rows, window.columns))
+  sizes.dedup()
+  if sizes.size < 2 {
+    fail mistake("it needs at least two sizes, as in: sizes 40x12 80x24")
+  }
+
+  Plan { command: @command, bounds: bounds_of(sizes), sizes, script: @script }
+}
+
+fn bounds_of(sizes: [Window]) -> Bounds {
+  var smallest = sizes[0], largest = sizes[0]
+  for window in sizes {
+    smallest.columns = min(smallest.columns, window.columns)
+    smallest.rows = min(smallest.rows, window.rows)
+    largest.columns = max(largest.columns, window.columns)
+    largest.rows = max(largest.rows, window.rows)
+  }
+
+  Bounds { smallest, largest }
+}
+
+fn only(values: [Text]) -> Text {
+  [value] = values else fail mistake("expected one value, in quotes if it has spaces")
+  value
+}
+
+fn parse_window(word: Str) -> Window {
+  Window.read(word) else fail mistake("{word} isn't a size such as 80x24, from 1x1 to 65535x65535")
+}
+
+// Reads 80, 78..82 or 40..120/20. A range always includes both of its ends.
+fn parse_extents(word: Str) -> List<Extent> {
+  invalid = mistake("{word} isn't a number from 1 to 65535, or a range such as 40..120/20")
+  (range, stride) = word.cut('/')
+  (low, high) = range.cut_text("..")
+  first = parse_extent(low) else fail invalid
+  last = parse_extent(high else low) else fail invalid
+  step = parse_extent(stride else "1") else fail invalid
+  if last < first or (high is none and stride is not none) { fail invalid }
+
+  var extents = List<Extent>()
+  for extent in first..last by step { extents.push(extent) }
+  extents + [last]
+}
+
+fn parse_key(word: Str) -> tui.Keystroke {
+  key = tui.Keystroke.read(word) else fail mistake("{word} isn't a key such as q, enter or ctrl+x")
+  if tui.Pane.new(1, 1, 0).encode_event(:key(key.key, key.mods), 0, 0).is_empty() {
+    fail mistake("a terminal can't send {word}")
+  }
+
+  key
+}
+
+fn parse_time(word: Str) -> Duration {
+  if time.parse_duration(word) is some(length) and length > 0s { return length }
+  fail mistake("{word} isn't a length of time such as 200ms or 5s")
+}
+
+fn parse_label(word: Str) -> Label {
+  if word.chars.any(char => char.is_unsafe_to_print()) {
+    fail mistake("a screen can't show a tab or another control character")
+  }
+
+  Label.of(word) else fail mistake("a label can't be empty")
+}
+
+fn parse_expectation(keyword: Str, values: [Text]) -> Expectation {
+  match keyword {
+    "visible" => :visible(parse_label(only(values)))
+    "absent" => :absent(parse_label(only(values)))
+    "once" => :once(parse_label(only(values)))
+    "centered" => :centered(parse_label(only(values)))
+    "aligned" => {
+      invalid = mistake("expected left, right or row, and at least two labels")
+      if values.size < 3 { fail invalid }
+      :aligned(Alignment.from_name(values[0]) else fail invalid, values[1..].map(parse_label))
+    }
+    else => fail mistake("unknown keyword {keyword}")
+  }
+}
+
+fn parse_region(values: [Text]) -> Region {
+  match values {
+    ["rows", rows] => Region { rows: parse_band(rows) }
+    ["columns", columns] => Region { columns: parse_band(columns) }
+    ["rows", rows, "columns", columns] => Region {
+      rows: parse_band(rows),
+      columns: parse_band(columns),
+    }
+    else => fail mistake("expected rows, columns or both, as in: changeable rows 1 columns -8..-1")
+  }
+}
+
+fn parse_band(word: Str) -> Band {
+  invalid = mistake("{word} isn't a place such as 1, 2..5 or -8..-1, where -1 is the last")
+  (low, high) = word.cut_text("..")
+  first = parse_offset(low) else fail invalid
+  last = parse_offset(high else low) else fail invalid
+  if first.sign() == last.sign() and last < first { fail invalid }
+  Band { first, last }
+}
+
+fn parse_offset(text: Str) -> Offset? { Offset.of(try text.to_int()) }

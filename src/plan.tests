@@ -1,0 +1,113 @@
+import ./helpers { size }
+
+const head = "run app\nsizes 40x10 80x24\n"
+
+fn sizes_of(lines: Str) -> Text {
+  parse("run app\n{lines}").sizes.map(window => window.text()).join(" ")
+}
+
+fn complaint(text: Str) -> Text {
+  _ = parse(text) catch e { return "{e.line else 0}: {e.message}" }
+  "accepted"
+}
+
+test "every kind of line is read" {
+  plan = parse("""
+    # The settings dialog.
+    run ./app --title "My notes"
+    sizes 40x24 80x10
+    via 200x50 20x5
+
+    wait Ready
+    press ctrl+x down  # Opens the menu.
+    type ":set all"
+    visible "Save as"
+    from 60x1 aligned left Name Town
+    changeable rows 1 columns -8..-1
+    changeable rows -1
+    quiet 50ms
+    timeout 1m
+    """)
+
+  expect plan.command == ["./app", "--title", "My notes"]
+  expect plan.bounds == Bounds { smallest: size("40x10"), largest: size("80x24") }
+  expect plan.script == Script {
+    steps: [
+      :wait_for("Ready"),
+      :press(tui.Keystroke { key: :char('x'), mods: :ctrl }),
+      :press(tui.Keystroke { key: :down }),
+      :write(":set all"),
+    ],
+    detours: [[size("200x50"), size("20x5")]],
+    claims: [
+      Claim { source: `visible "Save as"`, expectation: :visible("Save as") },
+      Claim {
+        source: "from 60x1 aligned left Name Town",
+        expectation: :aligned(:left, ["Name", "Town"]),
+        from: size("60x1"),
+      },
+    ],
+    changeable: [
+      Region { rows: Band { first: 1, last: 1 }, columns: Band { first: -8, last: -1 } },
+      Region { rows: Band { first: -1, last: -1 } },
+    ],
+    quiet: 50ms,
+    timeout: 1m,
+  }
+}
+
+test "sizes are every width at every height, and any others, once each" {
+  expect sizes_of("columns 80 40\nrows 24 10\nsizes 132x43 80x24")
+    == "40x10 80x10 40x24 80x24 132x43"
+  expect sizes_of("columns 79..81\nrows 5") == "79x5 80x5 81x5"
+  expect sizes_of("columns 40..90/20\nrows 5") == "40x5 60x5 80x5 90x5"
+}
+
+test "a mistake names its line" {
+  expect complaint("{head}visble OK") == "3: unknown keyword visble"
+  expect complaint("{head}\nvisible Save as") == "4: expected one value, in quotes if it has spaces"
+  expect complaint("{head}visible \"Save") == "3: a quote isn't closed"
+  expect complaint("{head}press super+a") == "3: a terminal can't send super+a"
+}
+
+test "a line that makes no sense is refused" {
+  line = each(
+    "run again",
+    "press",
+    "press entre",
+    "columns 0",
+    "columns 65536",
+    "columns 9..5",
+    "rows 1..5/0",
+    "rows 5/2",
+    "sizes 80",
+    "via big",
+    "visible ''",
+    "absent 'a\tb'",
+    "aligned left One",
+    "aligned up a b",
+    "from 60x1",
+    "from 60x1 press q",
+    "changeable rows 0",
+    "changeable rows 5..2",
+    "changeable clock",
+    "quiet 0s",
+    "timeout soon",
+  )
+
+  expect complaint(head + line).starts_with("3: ")
+}
+
+test "a plan that can't test anything is refused" {
+  expect complaint("") == "0: it needs a run line, as in: run vim notes.txt"
+  expect complaint("run app\nsizes 80x24 80x24").starts_with("0: it needs at least two sizes")
+  expect complaint("{head}columns 40") == "0: columns and rows need each other"
+  expect complaint("{head}quiet 5s") == "0: timeout has to be longer than quiet"
+}
+
+test "the bounds hold every size" (sizes: List<Window>) {
+  plan = parse(head + sizes.map(window => "sizes {window}\n").join(""))
+  expect sizes.all(window => plan.sizes.has(window) and plan.bounds.has(window))
+}
+
+test "no text makes the reader panic" (text: Text) { _ = complaint(head + text) }
