@@ -1,0 +1,38 @@
+import ./helpers { draw }
+import ./regions { Band }
+
+const resting = Activity { is_drawing: false, is_working: false }
+
+fn Watch.at(self, now: Duration, activity: Activity = resting) -> Progress {
+  @progress(activity, 200ms, 5s, now)
+}
+
+test "each change starts the quiet time again" {
+  var watch = Watch(draw("8x2", ""))
+  expect watch.at(199ms) == :waiting and watch.at(200ms) == :settled
+  watch.see(draw("8x2", "a"), [], 150ms)
+  expect watch.at(349ms) == :waiting and watch.at(350ms) == :settled
+}
+
+test "the same picture, or a changeable cell, doesn't" {
+  clock = [Region { rows: Band { first: -1 } }]
+  var watch = Watch(draw("8x2", "a\n12:00"))
+  watch.see(draw("8x2", "a\n12:00"), clock, 100ms)
+  watch.see(draw("8x2", "a\n12:01"), clock, 190ms)
+  expect watch.at(200ms) == :settled and watch.screen == draw("8x2", "a\n12:01")
+}
+
+test "a screen that still moves at the timeout never settled" {
+  var watch = Watch(draw("8x2", "a |"))
+  watch.see(draw("8x2", "a /"), [], 4900ms)
+  expect watch.at(4999ms) == :waiting and watch.at(5s) == :never_settled
+  expect watch.last_change.map(stretch => "{stretch.row}:{stretch.columns}") == ["1:3"]
+}
+
+test "half a frame is never judged, and a working program is judged last" {
+  watch = Watch(draw("8x2", "a"))
+  drawing = Activity { ..resting, is_drawing: true }
+  working = Activity { ..resting, is_working: true }
+  expect watch.at(1s, drawing) == :waiting and watch.at(5s, drawing) == :never_settled
+  expect watch.at(1s, working) == :waiting and watch.at(5s, working) == :settled
+}
