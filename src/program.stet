@@ -1,0 +1,15 @@
+// The program that's being tested, as its terminal sees it.
+import ./window { Window }
+
+pub type Ending = exited(Int) | killed(Int)
+
+// What came of listening. `interrupted` means that the tester itself was told to stop.
+pub type Heard = output(List<u8>) | silence | ended(Ending) | interrupted
+
+pub port Program {
+  // Returns the output that has arrived, or waits this long for some.
+  listen(patience: Duration) within forever -> Heard
+  send(input: [u8])
+  resize(window: Window)
+  is_working() -> Bool
+}

@@ -1,0 +1,192 @@
+// Takes one running program through the plan's keys and one route, and waits for its screen.
+import tasks
+import extra/tui
+import ./compare { Stretch, differences }
+import ./labels
+import ./plan { Script }
+import ./program { Ending, Program }
+import ./routes { Route }
+import ./screen { Screen }
+import ./settling { Activity, Watch }
+import ./window { Window }
+
+pub type Outcome = settled(Screen) | stopped(Stop)
+
+// Why a route gave no screen to judge. `after` is what was done last, and `screen` what was shown.
+pub data Stop { cause: Cause, after: Text, screen: Screen }
+
+pub type Cause =
+  | restless(List<Stretch>)
+  | blank
+  | unfinished_frame
+  | label_missing(Text)
+  | ended(Ending)
+
+pub data Interrupted {}
+
+// Output with shorter gaps than this is one frame, so a clear and a redraw aren't two changes.
+const frame_gap = 5ms
+
+// Output that goes on for longer is looked at after every read, or nothing would be seen to move.
+const longest_frame = 30ms
+
+// This is about how often a window reports its size while its corner is dragged.
+const rapid_gap = 10ms
+
+// What a wait is for. `content` is a settled screen that isn't blank, since a program that's slow
+// to start shows a blank one too.
+type Goal = stillness | content | label(Text)
+
+// `frame_start` is when the latest unbroken output began, and is none during a pause.
+type Trial {
+  script: read Script,
+  pane: tui.Pane,
+  last_action: Text,
+  frame_start: MonotonicTime? = none,
+}
+
+// The program has to have just started, in the route's first window.
+pub fn run(script: Script, route: Route) -> Outcome {
+  start = route.windows[0]
+
+  // With no scrollback, a window that grows has nothing to bring back from above.
+  var pane = tui.Pane.new(start.columns, start.rows, max_scrollback_lines: 0)
+  pane.set_colors(foreground: (229, 229, 229), background: (0, 0, 0))
+
+  var trial = Trial { script, pane, last_action: "starting at {start}" }
+  :settled(trial.follow(route) catch Stop(stop) { return :stopped(stop) })
+}
+
+fn Trial.follow(edit self, route: Route) -> Screen {
+  var screen = @reach_screen()
+  for at, window in route.windows[1..] {
+    @resize(window)
+    if route.way == :rapid and at + 2 < route.windows.size {
+      @pass_time(rapid_gap)
+    } else {
+      screen = @wait_for(:stillness)
+    }
+  }
+
+  screen
+}
+
+// Each key goes to a settled screen, unless the plan has just waited for a label. That's how a
+// plan gets past a screen that's animated.
+fn Trial.reach_screen(edit self) -> Screen {
+  script = @script
+  for at, step in script.steps {
+    if step is not :wait_for(_) {
+      if at == 0 {
+        _ = @wait_for(:content)
+      } else if script.steps[at - 1] is not :wait_for(_) {
+        _ = @wait_for(:stillness)
+      }
+    }
+
+    match step {
+      :wait_for(label) => _ = @wait_for(:label(label))
+      :press(key) => {
+        Program.send(@pane.encode_event(:key(key.key, key.mods), 0, 0))
+        @last_action = "pressing {key} at {@window()}"
+      }
+      :write(text) => {
+        Program.send(text)
+        @last_action = "typing \"{text}\" at {@window()}"
+      }
+    }
+  }
+
+  @wait_for(:content)
+}
+
+fn Trial.window(self) -> Window { Window { columns: @pane.columns, rows: @pane.rows } }
+
+fn Trial.resize(edit self, window: Window) {
+  @pane.resize(window.columns, window.rows)
+  Program.resize(window)
+  @last_action = "resizing to {window}"
+}
+
+fn Trial.pass_time(edit self, length: Duration) {
+  start = Clock.monotonic()
+  while Clock.monotonic() - start < length { _ = @listen() }
+}
+
+// Fails with a Stop if the goal isn't met by the plan's timeout.
+fn Trial.wait_for(edit self, goal: Goal) -> Screen {
+  script = @script
+  var watch = Watch(Screen.of(@pane)), is_stale = false
+  start = Clock.monotonic()
+  @frame_start = none
+  loop {
+    // The time and the program's state are read before its output. So whatever it had drawn by
+    // then is seen, however long other trials keep this one waiting.
+    now = Clock.monotonic() - start
+    is_working = watch.is_still(script.quiet, now) and Program.is_working()
+    if @read_frame() { is_stale = true }
+    if is_stale and not @pane.is_updating() {
+      watch.see(Screen.of(@pane), script.changeable, Clock.monotonic() - start)
+      is_stale = false
+    }
+
+    if goal is :label(label) and not labels.find(watch.screen, label).is_empty() {
+      return watch.screen
+    }
+
+    activity = Activity { is_drawing: @pane.is_updating(), is_working }
+    match watch.progress(activity, script.quiet, script.timeout, now) {
+      :waiting => {}
+      :never_settled if watch.is_still(script.quiet, now) => fail @stop(:unfinished_frame)
+      :never_settled => fail @stop(:restless(watch.last_change))
+      :settled => {
+        cause = unmet(goal, watch.screen, script) else return watch.screen
+        if now >= script.timeout { fail @stop(cause) }
+      }
+    }
+  }
+}
+
+// Returns what a settled screen lacks.
+fn unmet(goal: Goal, screen: Screen, script: Script) -> Cause? {
+  match goal {
+    :stillness => none
+    :label(label) => :label_missing(label)
+    :content => {
+      blank = Screen.of(tui.Pane.new(screen.window.columns, screen.window.rows, 0))
+      drawn = differences(screen, blank, script.changeable)
+      if drawn.is_empty() { :blank } else { none }
+    }
+  }
+}
+
+// Reads output up to the next pause, and returns false if there wasn't any.
+fn Trial.read_frame(edit self) -> Bool {
+  if not @listen() { return false }
+  while @frame_start is some(start) and Clock.monotonic() - start < longest_frame { _ = @listen() }
+  true
+}
+
+// Shows the program's next output on the pane, and returns false if there wasn't any.
+fn Trial.listen(edit self) -> Bool {
+  :ok(heard) = Program.listen(frame_gap) else fail Interrupted {}
+  match heard {
+    :output(bytes) => {
+      if @frame_start is none { @frame_start = Clock.monotonic() }
+      replies = @pane.push(bytes)
+      if not replies.is_empty() { Program.send(replies) }
+      if not tasks.yield_now() { fail Interrupted {} }
+      true
+    }
+    :silence => {
+      @frame_start = none
+      false
+    }
+    :ended(ending) => fail @stop(:ended(ending))
+    :interrupted => fail Interrupted {}
+  }
+}
+
+fn Trial.stop(self, take cause: Cause) -> Stop {
+  Stop { cause, after: @last_action, screen: Screen.of(@pane) }
+}
