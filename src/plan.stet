@@ -2,9 +2,10 @@
 import shlex
 import time
 import extra/tui
-import ./labels { Alignment, Expectation, Label }
+import ./labels { Alignment, Breach, Expectation, Label }
 import ./regions { Band, Offset, Region }
 import ./routes { Bounds }
+import ./screen { Screen }
 import ./window { Extent, Window, parse_extent }
 
 pub data Plan {
@@ -29,8 +30,9 @@ pub type Step = press(tui.Keystroke) | write(Text) | wait_for(Label)
 // `source` is the plan's line, for the report. The claim applies to windows that `from` fits in.
 pub data Claim { source: Text, expectation: Expectation, from: Window? = none }
 
-pub fn Claim.applies_to(self, window: Window) -> Bool {
-  if @from is some(least) { least.fits_in(window) } else { true }
+pub fn Claim.breach(self, screen: Screen) -> Breach? {
+  if @from is some(least) and not least.fits_in(screen.window) { return none }
+  @expectation.breach(screen)
 }
 
 // `line` is none if the plan as a whole is at fault.

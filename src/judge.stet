@@ -1,0 +1,127 @@
+// Turns the runs at one size into findings, and the findings into a verdict.
+import ./compare { Stretch, differences, differs_at }
+import ./labels { Breach }
+import ./plan { Claim, Script }
+import ./routes { Route }
+import ./screen { Screen }
+import ./trial { Outcome, Stop }
+
+pub data Run { route: Route, outcome: Outcome }
+
+pub data Finding { route: Route, problem: Problem }
+
+pub type Problem = stopped(Stop) | differs(Difference) | breaks(Claim, Breach, Screen)
+
+pub data Difference { fresh: Screen, other: Screen, cells: List<Stretch> }
+
+// A size gets the first of these that any of its findings calls for.
+pub table Verdict | word: Str   | meaning: Str {
+  unsettled       | "UNSETTLED" | "never settled"
+  ended           | "ENDED"     | "ended the program"
+  failed          | "FAIL"      | "failed"
+  varies          | "VARIES"    | "varied between fresh starts"
+  passed          | "pass"      | "passed"
+}
+
+spec fn look_alike(a: Screen, b: Screen, script: Script) -> Bool {
+  a.window == b.window
+    and every row: Int, column: Int { not differs_at(a, b, script.changeable, row, column) }
+}
+
+spec fn keeps_claims(screen: Screen, script: Script) -> Bool {
+  every rule in script.claims { rule.breach(screen) is none }
+}
+
+// With no fresh screen to compare with, only the claims can be checked.
+spec fn is_flawless(outcome: Outcome, fresh: Outcome, script: Script) -> Bool {
+  outcome is :settled(screen)
+    and keeps_claims(screen, script)
+    and if fresh is :settled(reference) { look_alike(reference, screen, script) } else { true }
+}
+
+// `runs` begins with the fresh start.
+pub fn findings(runs: [Run], script: Script) -> List<Finding> {
+  require not runs.is_empty()
+  claim result.is_empty() == every run in runs { is_flawless(run.outcome, runs[0].outcome, script) }
+  claim every run in runs {
+    if run.outcome is :stopped(stop) {
+      result.has(Finding { route: run.route, problem: :stopped(stop) })
+    }
+  }
+
+  var found = List<Finding>()
+  for at, run in runs {
+    invariant found.is_empty()
+      == every done in runs[..at] { is_flawless(done.outcome, runs[0].outcome, script) }
+    invariant every done in runs[..at] {
+      if done.outcome is :stopped(stop) {
+        found.has(Finding { route: done.route, problem: :stopped(stop) })
+      }
+    }
+
+    own = problems(run.outcome, runs[0].outcome, script)
+    found.append(own.map(problem => Finding { route: run.route, problem }))
+  }
+
+  found
+}
+
+fn problems(outcome: Outcome, fresh: Outcome, script: Script) -> List<Problem> {
+  claim result.is_empty() == is_flawless(outcome, fresh, script)
+  claim if outcome is :stopped(stop) { result == [:stopped(stop)] }
+
+  match outcome {
+    :stopped(stop) => [:stopped(stop)]
+    :settled(screen) => {
+      broken = broken_claims(screen, script)
+      :settled(reference) = fresh else return broken
+      if difference(reference, screen, script) is some(found) {
+        [:differs(found)] + broken
+      } else {
+        broken
+      }
+    }
+  }
+}
+
+fn difference(fresh: Screen, other: Screen, script: Script) -> Difference? {
+  claim (result is none) == look_alike(fresh, other, script)
+
+  cells = differences(fresh, other, script.changeable)
+  if cells.is_empty() { return none }
+  prove differs_at(fresh, other, script.changeable, cells[0].row, cells[0].columns.first)
+  Difference { fresh, other, cells }
+}
+
+fn broken_claims(screen: Screen, script: Script) -> List<Problem> {
+  claim result.is_empty() == keeps_claims(screen, script)
+
+  script.claims.filter_map(rule => Problem.breaks(rule, try rule.breach(screen), screen))
+}
+
+// Whether two fresh starts differ. Resizing can't then be blamed for any other difference.
+pub fn is_unrepeatable(found: [Finding]) -> Bool {
+  found.any(finding => finding.route.way.is_fresh and finding.problem is :differs(_))
+}
+
+fn Problem.verdict(self, is_unrepeatable: Bool) -> Verdict {
+  match self {
+    :stopped(stop) => match stop.cause {
+      :restless(_) | :blank | :unfinished_frame => :unsettled
+      :ended(_) => :ended
+      :label_missing(_) => :failed
+    }
+    :differs(_) => if is_unrepeatable { :varies } else { :failed }
+    :breaks(..) => :failed
+  }
+}
+
+pub fn verdict(found: [Finding]) -> Verdict {
+  claim (result == :passed) == found.is_empty()
+  claim (result == :unsettled) == any finding in found {
+    finding.problem is :stopped(stop) and stop.cause is :restless(_) | :blank | :unfinished_frame
+  }
+
+  varies = is_unrepeatable(found)
+  found.map(finding => finding.problem.verdict(varies)).min_by(each => Int(each)) else :passed
+}
