@@ -1,6 +1,7 @@
 import cli
 import io
 import system
+import ./explain
 import ./plan { Plan }
 import ./program { Program }
 import ./pty { Pty }
@@ -42,10 +43,11 @@ fn main() -> u8 {
     return complain(e.message)
   }
 
-  match outcome {
-    :settled(screen) => for row in 1..=screen.window.rows { Console.print(screen.row_text(row)) }
-    :stopped(stop) => Console.print("{stop.cause}")
-  }
+  changeable = plan.script.changeable
+  io.write_stdout(match outcome {
+    :settled(screen) => explain.whole(screen, changeable)
+    :stopped(stop) => explain.stop(stop, changeable)
+  })
 
-  0
+  if outcome is :settled(_) { 0 } else { 1 }
 }
