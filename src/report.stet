@@ -1,0 +1,65 @@
+// Maps the verdicts by width and height.
+import unicode
+import ./judge { Verdict }
+import ./window { Window }
+
+pub data Tried { verdict: Verdict, explanation: Text }
+
+// `tried` only has the sizes at which every route was run.
+pub data Report { planned: List<Window>, tried: Map<Window, Tried> }
+
+// A map with more widths than this is printed in parts, so that its lines don't wrap.
+const widths_per_part = 8
+
+pub fn Report.has_passed(self, window: Window) -> Bool {
+  @tried.get(window) is some(tried) and tried.verdict == :passed
+}
+
+// The map comes last, where it's still in view after a long list of differences.
+pub fn Report.text(self) -> Text {
+  var text = ""
+  for window in @planned {
+    if @tried.get(window) is some(tried) and tried.verdict != :passed {
+      text.add("{window} {tried.verdict.word}\n{tried.explanation}\n")
+    }
+  }
+
+  "{text}{@map()}{@summary()}\n"
+}
+
+fn Report.mark(self, window: Window) -> Str {
+  claim (result == "pass") == @has_passed(window)
+  claim (result == "-") == not @tried.has(window)
+
+  @tried.get(window)?.verdict.word else "-"
+}
+
+fn Report.map(self) -> Text {
+  widths = Set.of(@planned.map(window => window.columns)).keys().sorted()
+  heights = Set.of(@planned.map(window => window.rows)).keys().sorted()
+
+  var text = ""
+  for part in widths.chunks(widths_per_part) {
+    var lines: List<List<Text>> = [["rows \\ columns"] + part.map(columns => "{columns}")]
+    for rows in heights {
+      lines.push(["{rows}"] + part.map(columns => "{@mark(Window { columns, rows })}"))
+    }
+
+    text.add(unicode.format_table(lines, List.filled(part.size + 1, unicode.Align.right)))
+    text.add("\n")
+  }
+
+  text
+}
+
+fn Report.summary(self) -> Text {
+  var counts = List<Text>()
+  for verdict in reverse Verdict.all {
+    count = @tried.count((_, tried) => tried.verdict == verdict)
+    if count > 0 or verdict == :passed { counts.push("{count} {verdict.meaning}") }
+  }
+
+  untried = @planned.count(window => not @tried.has(window))
+  if untried > 0 { counts.push("{untried} not tried") }
+  "{@planned.size} sizes: {counts.join(", ")}. A size that's marked - or isn't shown wasn't tried."
+}
