@@ -1,53 +1,88 @@
 import cli
 import io
+import sockets
 import system
 import ./explain
 import ./plan { Plan }
 import ./program { Program }
 import ./pty { Pty }
 import ./routes { Route }
+import ./survey
 import ./trial { Outcome }
 import ./window { Window }
 
 // Tests a full-screen terminal program at the window sizes in a plan.
 data Options {
   plan: cli.File,
-  show: Window,  // print the screen that the plan reaches at this size, and test nothing
-}
+  jobs: Jobs = 1,      // how many copies of the program may run at once
+  only: List<Window>,  // try just this one of the plan's sizes, such as 80x24
+  show: Window?,       // print the screen that the plan reaches at this size, and test nothing
+} where show is none or only.is_empty(), "--show and --only can't be used together"
 
-Options is cli.Cli { plan as "PLAN", show as "--show SIZE" }
+type Jobs = Int where it >= 1, "has to be at least 1"
+
+Options is cli.Cli {
+  plan as "PLAN", jobs as "-j --jobs N", only as "--only SIZE", show as "--show SIZE"
+}
 
 fn run_route(plan: Plan, route: Route) -> Outcome {
   var terminal = Pty.start(plan.command, route.windows[0])
-  outcome = with Program = edit terminal { trial.run(plan.script, route) }
+  outcome = with Program = edit terminal { trial.run(plan.script, route) } catch e {
+    terminal.close()
+    fail e
+  }
+
   terminal.close()
   outcome
 }
 
-fn complain(message: Str) -> u8 { io.report(2, "everysize: {system.unquoted_line(message)}") }
-
-fn main() -> u8 {
-  options = cli.read<Options>("everysize") catch e { return cli.report(e) }
-  name = options.plan.text()
-  text = io.read_text(options.plan.path()) catch e { return complain(e.unquoted()) }
-  plan = plan.parse(text) catch e {
-    return complain(
-      if e.line is some(line) { "{name}:{line}: {e.message}" } else { "{name}: {e.message}" }
-    )
-  }
-
-  outcome = run_route(plan, Route {
-    way: :fresh,
-    windows: [options.show],
-  }) catch pty.CannotStart(e) {
-    return complain(e.message)
-  }
-
-  changeable = plan.script.changeable
+fn show_screen(plan: Plan, window: Window) -> u8 {
+  outcome = run_route(plan, Route { way: :fresh, windows: [window] })
   io.write_stdout(match outcome {
-    :settled(screen) => explain.whole(screen, changeable)
-    :stopped(stop) => explain.stop(stop, changeable)
+    :settled(screen) => explain.whole(screen, plan.script.changeable)
+    :stopped(stop) => explain.stop(stop, plan.script.changeable)
   })
 
   if outcome is :settled(_) { 0 } else { 1 }
+}
+
+fn test_sizes(plan: Plan, only: [Window], jobs: Jobs) -> u8 {
+  if only.first_where(window => not plan.sizes.has(window)) is some(stranger) {
+    return complain("{stranger} isn't one of the plan's sizes")
+  }
+
+  sizes = plan.sizes.filter(window => only.is_empty() or only.has(window))
+  report = survey.run(plan, sizes, jobs, route => run_route(plan, route))
+  as_cleanup(() => io.write_stdout(report.text()))
+  if sizes.all(window => report.has_passed(window)) { 0 } else { 1 }
+}
+
+fn complain(message: Str) -> u8 { io.report(2, "everysize: {system.unquoted_line(message)}") }
+
+fn run(options: Options) -> u8 {
+  {
+    plan = plan.parse(io.read_text(options.plan.path()))
+    if options.show is some(window) {
+      show_screen(plan, window)
+    } else {
+      test_sizes(plan, options.only, options.jobs)
+    }
+  } catch e {
+    match e {
+      plan.PlanError(mistake) => {
+        line = if mistake.line is some(number) { ":{number}" } else { "" }
+        complain("{options.plan.text()}{line}: {mistake.message}")
+      }
+      pty.CannotStart(reason) => complain(reason.message)
+      io.Error(reason) => complain(reason.unquoted())
+      program.Interrupted(_) => 1
+    }
+  }
+}
+
+fn main() -> u8 {
+  options = cli.read<Options>("everysize") catch e { return cli.report(e) }
+  (exit_code, received) = sockets.until_signal([:int, :term, :hup], 5s, () => run(options))
+  if received is some(signal) { Signals.exit_with_signal(signal) }
+  exit_code
 }

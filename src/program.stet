@@ -3,7 +3,9 @@ import ./window { Window }
 
 pub type Ending = exited(Int) | killed(Int)
 
-// What came of listening. `interrupted` means that the tester itself was told to stop.
+// The tester itself was told to stop.
+pub data Interrupted {}
+
 pub type Heard = output(List<u8>) | silence | ended(Ending) | interrupted
 
 pub port Program {

@@ -2,7 +2,7 @@
 import exec
 import net
 import tasks
-import ./program { Heard, Program }
+import ./program { Heard, Interrupted, Program }
 import ./window { Window }
 
 pub data CannotStart { message: Text }
@@ -38,6 +38,7 @@ pub fn Pty.start(command: [Text], window: Window) -> Pty {
   child = match exec.start(exec.any_program(command[0], command[1..]), options) {
     :started(started) => started
     :not_runnable => fail CannotStart { message: "{command[0]} isn't a program" }
+    :failed(:canceled) => fail Interrupted {}
     :failed(cause) => fail CannotStart { message: "can't run {command[0]}: {cause}" }
   }
 

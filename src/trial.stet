@@ -4,7 +4,7 @@ import extra/tui
 import ./compare { Stretch, differences }
 import ./labels
 import ./plan { Script }
-import ./program { Ending, Program }
+import ./program { Ending, Interrupted, Program }
 import ./routes { Route }
 import ./screen { Screen }
 import ./settling { Activity, Watch }
@@ -21,8 +21,6 @@ pub type Cause =
   | unfinished_frame
   | label_missing(Text)
   | ended(Ending)
-
-pub data Interrupted {}
 
 // Output with shorter gaps than this is one frame, so a clear and a redraw aren't two changes.
 const frame_gap = 5ms

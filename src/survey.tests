@@ -1,0 +1,49 @@
+import ./fake_app { FakeApp, Flaw }
+import ./judge { Verdict }
+import ./program { Program }
+import ./plan
+import ./trial
+
+fn survey_of(flaw: Flaw, jobs: Int = 1, lines: Str = "") -> Report {
+  parsed = plan.parse("run app\ncolumns 10 20\nrows 3 5\n{lines}")
+  run(parsed, parsed.sizes, jobs, route => {
+    with Program = FakeApp(flaw, route.windows[0]) { trial.run(parsed.script, route) }
+  })
+}
+
+// The verdicts at 10x3, 20x3, 10x5 and 20x5.
+fn Report.verdicts(self) -> List<Verdict?> { @planned.map(window => @tried.get(window)?.verdict) }
+
+test "a sound program passes, however slow it is" {
+  flaw: Flaw = each(:sound, :slow_start, :slow_redraw)
+  expect survey_of(flaw, lines: "press a\nonce Quit").verdicts() == List.filled(4, some(:passed))
+}
+
+test "each flaw is found, whether sizes are tried in turn or at once" {
+  jobs = each(1, 4)
+  expect survey_of(:never_clears, jobs).verdicts() == List.filled(4, some(:failed))
+  expect survey_of(:spinner, jobs).verdicts() == List.filled(4, some(:unsettled))
+  expect survey_of(:crashes_when_narrow, jobs).verdicts() == List.filled(4, some(:ended))
+}
+
+test "the explanation names the route that shows a flaw" {
+  text = survey_of(:drops_rapid_resizes).text()
+  expect text.contains("rapid resizing") and not text.contains("growing")
+  expect survey_of(:ignores_height).text().contains("growing: 10x3 > 20x3 > 20x5")
+}
+
+test "a claim fails only at the sizes that break it" {
+  expect survey_of(:sound, lines: "type 0123456789\nvisible 'App 0123456789'").verdicts()
+    == [:failed, :passed, :failed, :passed]
+}
+
+// Each size takes over 800 ms, since it has at least four screens to wait for.
+test "a size that's interrupted partway isn't reported" (tenths: u8, is_parallel: Bool) {
+  limit = 100ms * (Int(tenths) % 80)
+  report =
+    tasks.limit_waits(limit, () => survey_of(:drops_rapid_resizes, if is_parallel { 4 } else { 1 }))
+  whole = survey_of(:drops_rapid_resizes)
+  expect report.tried.all((window, tried) => whole.tried.get(window) == tried)
+  if limit < 800ms { expect report.tried.is_empty() }
+  if limit > 7s { expect report.tried.size == 4 }
+}
