@@ -75,5 +75,5 @@ pub FakeApp is Program {
     @draw(if @flaw == :slow_redraw { 1s } else { 0s })
   }
 
-  fn is_working(self) -> Bool { @flaw == :slow_redraw and not @queue.is_empty() }
+  fn is_working(self) -> Program.is_working { :ok(@flaw == :slow_redraw and not @queue.is_empty()) }
 }

@@ -13,5 +13,5 @@ pub port Program {
   listen(patience: Duration) within forever -> Heard
   send(input: [u8])
   resize(window: Window)
-  is_working() -> Bool
+  is_working() within forever -> Bool
 }

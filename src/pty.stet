@@ -2,6 +2,7 @@
 import exec
 import net
 import tasks
+import ./processes
 import ./program { Heard, Interrupted, Program }
 import ./window { Window }
 
@@ -76,7 +77,7 @@ pub Pty is Program {
     }
   }
 
-  fn is_working(self) -> Bool { false }
+  fn is_working(self) -> Program.is_working { :ok(processes.is_any_working(Exec.pid(@child))) }
 }
 
 fn Pty.flush(edit self) {

@@ -121,7 +121,7 @@ fn Trial.wait_for(edit self, goal: Goal) -> Screen {
     // The time and the program's state are read before its output. So whatever it had drawn by
     // then is seen, however long other trials keep this one waiting.
     now = Clock.monotonic() - start
-    is_working = watch.is_still(script.quiet, now) and Program.is_working()
+    is_working = watch.is_still(script.quiet, now) and Program.is_working() is not :ok(false)
     if @read_frame() { is_stale = true }
     if is_stale and not @pane.is_updating() {
       watch.see(Screen.of(@pane), script.changeable, Clock.monotonic() - start)

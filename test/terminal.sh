@@ -44,3 +44,9 @@ show 'wait ready' <<'APP'
 printf '\033]52;c;aGk=\007\033[31mready'; sleep 60
 APP
 test "$(tr -dc '\033\007' < out | wc -c)" = 0
+
+# A program that computes for much longer than the quiet time is waited for, even in a child.
+show 'timeout 1m' <<'APP'
+echo working; awk 'BEGIN { for (i = 0; i < 30000000; i++) n += i }'; echo finished; sleep 60
+APP
+grep -q finished out
