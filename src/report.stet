@@ -3,7 +3,8 @@ import unicode
 import ./judge { Verdict }
 import ./window { Window }
 
-pub data Tried { verdict: Verdict, explanation: Text }
+// `fresh` is the verdict on the fresh starts alone.
+pub data Tried { verdict: Verdict, fresh: Verdict, explanation: Text }
 
 // `tried` only has the sizes at which every route was run.
 pub data Report { planned: List<Window>, tried: Map<Window, Tried> }
@@ -24,7 +25,14 @@ pub fn Report.text(self) -> Text {
     }
   }
 
-  "{text}{@map()}{@summary()}\n"
+  // Routes pass through other sizes, so trouble at one size can spread over the whole map. The
+  // fresh starts show where it comes from.
+  if @tried.any((_, tried) => tried.fresh != :passed)
+      and @tried.any((_, tried) => tried.fresh != tried.verdict) {
+    text.add("Fresh starts alone:\n{@map(window => @fresh_mark(window))}With resizing:\n")
+  }
+
+  "{text}{@map(window => @mark(window))}{@summary()}\n"
 }
 
 fn Report.mark(self, window: Window) -> Str {
@@ -34,7 +42,13 @@ fn Report.mark(self, window: Window) -> Str {
   @tried.get(window)?.verdict.word else "-"
 }
 
-fn Report.map(self) -> Text {
+fn Report.fresh_mark(self, window: Window) -> Str {
+  claim (result == "-") == not @tried.has(window)
+
+  @tried.get(window)?.fresh.word else "-"
+}
+
+fn Report.map(self, mark: fn(Window) -> Str) -> Text {
   widths = Set.of(@planned.map(window => window.columns)).keys().sorted()
   heights = Set.of(@planned.map(window => window.rows)).keys().sorted()
 
@@ -42,7 +56,7 @@ fn Report.map(self) -> Text {
   for part in widths.chunks(widths_per_part) {
     var lines: List<List<Text>> = [["rows \\ columns"] + part.map(columns => "{columns}")]
     for rows in heights {
-      lines.push(["{rows}"] + part.map(columns => "{@mark(Window { columns, rows })}"))
+      lines.push(["{rows}"] + part.map(columns => "{mark(Window { columns, rows })}"))
     }
 
     text.add(unicode.format_table(lines, List.filled(part.size + 1, unicode.Align.right)))

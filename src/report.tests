@@ -4,7 +4,7 @@ fn report_of(planned: Str, verdicts: [(Str, Verdict)]) -> Report {
   Report {
     planned: planned.words().map(size),
     tried: Map.of(verdicts, ((window, verdict)) => {
-      (size(window), Tried { verdict, explanation: "  because\n" })
+      (size(window), Tried { verdict, fresh: verdict, explanation: "  because\n" })
     }),
   }
 }
@@ -40,11 +40,11 @@ test "the printed map says pass under just the widths that passed" (verdicts: [V
     window = size("{at + 1}x5")
     report.planned.push(window)
     if verdict is some(given) {
-      report.tried[window] = Tried { verdict: given, explanation: "" }
+      report.tried[window] = Tried { verdict: given, fresh: given, explanation: "" }
     }
   }
 
-  map = report.map()
+  map = report.map(window => report.mark(window))
   widths =
     map.lines().filter(line => line.starts_with("rows")).flat_map(line => line.words().list()[3..])
   marks = map.lines()

@@ -30,6 +30,7 @@ fn try_size<E>(plan: Plan, window: Window, run_route: fn(Route) -> Outcome fails
   found = judge.findings(runs, plan.script)
   Tried {
     verdict: judge.verdict(found),
+    fresh: judge.verdict(found.filter(finding => finding.route.way.is_fresh)),
     explanation: explain.findings(found, plan.script.changeable),
   }
 }

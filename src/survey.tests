@@ -47,3 +47,18 @@ test "a size that's interrupted partway isn't reported" (tenths: u8, is_parallel
   if limit < 800ms { expect report.tried.is_empty() }
   if limit > 7s { expect report.tried.size == 4 }
 }
+
+test "a map of the fresh starts shows which sizes the trouble comes from" {
+  expect survey_of(:crashes_when_narrow).text().contains("""
+    Fresh starts alone:
+    rows \\ columns     10    20
+                 3  ENDED  pass
+                 5  ENDED  pass
+
+    With resizing:
+    rows \\ columns     10     20
+                 3  ENDED  ENDED
+    """)
+
+  expect not survey_of(each(:sound, :spinner, :never_clears)).text().contains("Fresh starts alone")
+}
