@@ -115,6 +115,7 @@ fn Trial.pass_time(edit self, length: Duration) {
 fn Trial.wait_for(edit self, goal: Goal) -> Screen {
   script = @script
   var watch = Watch(Screen.of(@pane)), is_stale = false
+  var lack = unmet(goal, watch.screen, script)
   start = Clock.monotonic()
   @frame_start = none
   loop {
@@ -125,12 +126,11 @@ fn Trial.wait_for(edit self, goal: Goal) -> Screen {
     if @read_frame() { is_stale = true }
     if is_stale and not @pane.is_updating() {
       watch.see(Screen.of(@pane), script.changeable, Clock.monotonic() - start)
+      lack = unmet(goal, watch.screen, script)
       is_stale = false
     }
 
-    if goal is :label(label) and not labels.find(watch.screen, label).is_empty() {
-      return watch.screen
-    }
+    if goal is :label(_) and lack is none { return watch.screen }
 
     activity = Activity { is_drawing: @pane.is_updating(), is_working }
     match watch.progress(activity, script.quiet, script.timeout, now) {
@@ -138,18 +138,22 @@ fn Trial.wait_for(edit self, goal: Goal) -> Screen {
       :never_settled if watch.is_still(script.quiet, now) => fail @stop(:unfinished_frame)
       :never_settled => fail @stop(:restless(watch.last_change))
       :settled => {
-        cause = unmet(goal, watch.screen, script) else return watch.screen
+        cause = lack else return watch.screen
         if now >= script.timeout { fail @stop(cause) }
       }
     }
   }
 }
 
-// Returns what a settled screen lacks.
+// Returns what the screen lacks, apart from being still.
 fn unmet(goal: Goal, screen: Screen, script: Script) -> Cause? {
   match goal {
     :stillness => none
-    :label(label) => :label_missing(label)
+    :label(label) => if labels.find(screen, label).is_empty() {
+      :label_missing(label)
+    } else {
+      none
+    }
     :content => {
       blank = Screen.of(tui.Pane.new(screen.window.columns, screen.window.rows, 0))
       drawn = differences(screen, blank, script.changeable)
