@@ -52,7 +52,8 @@ fn test_sizes(plan: Plan, only: [Window], jobs: Jobs) -> u8 {
   }
 
   sizes = plan.sizes.filter(window => only.is_empty() or only.has(window))
-  report = survey.run(plan, sizes, jobs, route => run_route(plan, route))
+  shows_progress = Terminal.is_terminal(:error)
+  report = survey.run(plan, sizes, jobs, shows_progress, route => run_route(plan, route))
   as_cleanup(() => io.write_stdout(report.text()))
   if sizes.all(window => report.has_passed(window)) { 0 } else { 1 }
 }

@@ -1,6 +1,6 @@
 // These run the real main on a simulated machine, with a scripted child.
 import exec { Script }
-import server/scenarios { CommandResult, run_command }
+import server/scenarios { CommandResult, run_command, start_command }
 
 const files: [(Str, [u8])] = [
   ("plan", "run app --fast\nsizes 10x2 20x2\nvisible 'Hello, world'"),
@@ -41,5 +41,15 @@ test "a mistake is reported with exit code 2, and nothing is run" with scenarios
       == CommandResult { exit_code: 2, stderr: "everysize: lost: no such file or folder\n" }
     expect run_command("plan -j 0").exit_code == 2
     expect Exec.calls.is_empty()
+  })
+}
+
+test "someone at a terminal sees each verdict as it comes" with scenarios {
+  with_plans(() => {
+    Exec.register("app", greeter())
+    expect run_command("plan").stderr == ""
+    process = start_command("plan", has_terminal: true)
+    expect process.wait_for_exit(1m) == 1
+    expect process.terminal_output().lines()[..2] == ["10x2 FAIL", "20x2 pass"]
   })
 }

@@ -1,4 +1,5 @@
 // Runs every route to every size.
+import io
 import tasks
 import ./explain
 import ./judge { Run }
@@ -14,10 +15,13 @@ pub fn run<E>(
   plan: Plan,
   sizes: [Window],
   jobs: Int,
+  shows_progress: Bool,
   run_route: concurrent fn(Route) -> Outcome fails E | Interrupted,
 ) -> Report {
   results = tasks.map(sizes, max_tasks: jobs, window => {
-    some((window, try_size(plan, window, run_route) catch Interrupted(_) { return none }))
+    tried = try_size(plan, window, run_route) catch Interrupted(_) { return none }
+    if shows_progress { io.print_error("{window} {tried.verdict.word}") }
+    some((window, tried))
   })
 
   Report { planned: plan.sizes, tried: Map.of_pairs(results.filter_map(result => result)) }

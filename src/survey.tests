@@ -6,7 +6,7 @@ import ./trial
 
 fn survey_of(flaw: Flaw, jobs: Int = 1, lines: Str = "") -> Report {
   parsed = plan.parse("run app\ncolumns 10 20\nrows 3 5\n{lines}")
-  run(parsed, parsed.sizes, jobs, route => {
+  run(parsed, parsed.sizes, jobs, shows_progress: false, route => {
     with Program = FakeApp(flaw, route.windows[0]) { trial.run(parsed.script, route) }
   })
 }
