@@ -64,3 +64,16 @@ test "any output gives a screen of the window's size" (pieces: List<Piece>, nois
   text = pieces.map(piece => piece.text).join("")
   expect draw("5x3", text + noise + text).lines.all(line => line.size == 5)
 }
+
+test "a resize that cuts through a character leaves whole cells" (
+  pieces: List<Piece>,
+  is_alternate: Bool,
+) {
+  var pane = tui.Pane.new(6, 2, 0)
+  if is_alternate { _ = pane.push("\u{1b}[?1049h") }
+  _ = pane.push(pieces.map(piece => piece.text).join(""))
+  for columns in [5, 2, 1, 3] {
+    pane.resize(columns, 2)
+    expect Screen.of(pane).lines.all(line => line.size == columns and not line[0].is_right_half)
+  }
+}

@@ -1,0 +1,56 @@
+#!/bin/sh
+# No program can hang the tester, and large plans and windows get through it.
+set -e
+
+# Takes the plan's lines, the exit code and a text to find. The program comes on standard input.
+check() {
+  cat > app.sh
+  printf 'run sh app.sh\n%s\n' "$1" > plan
+  status=0
+  timeout 120 "$PROGRAM" plan --jobs 20 > out || status=$?
+  if [ "$status" != "$2" ] || ! grep -qF "$3" out; then
+    echo "it exited with $status, and didn't print '$3':"; tail -n 30 out; exit 1
+  fi
+}
+
+brief='sizes 20x5 30x6
+timeout 2s'
+
+check "$brief" 1 '2 never settled' <<'APP'
+exec cat /dev/urandom
+APP
+
+check "$brief" 1 'stayed blank' <<'APP'
+exec sleep 60
+APP
+
+# It floods the terminal with queries, and never reads the replies.
+check "$brief" 0 '2 passed' <<'APP'
+stty raw -echo; printf hi; yes "$(printf '\033[6n')" | tr -d '\n'
+APP
+
+# It never reads the keys, of which there are more than a terminal holds.
+check "sizes 20x5 30x6
+type $(head -c 200000 /dev/zero | tr '\0' x)" 0 '2 passed' <<'APP'
+stty raw -echo; printf hi; exec sleep 60
+APP
+
+check 'sizes 20x5 30x6' 0 '2 passed' <<'APP'
+printf hi; exec sleep 60 <&- >&- 2>&-
+APP
+
+check 'sizes 20x5 30x6' 1 'killed by signal 9' <<'APP'
+printf hi; sleep 60 & kill -KILL $$
+APP
+
+check 'columns 20..69
+rows 5 6
+timeout 1m' 0 '100 passed' <<'APP'
+printf hi; exec sleep 60
+APP
+
+# The mark that it leaves in the corner is cut off by shrinking.
+check 'sizes 1000x500 999x500
+timeout 1m' 1 'row 500, column 999' <<'APP'
+printf '\033[?1049hhi\033[9999;9999Hx'; exec sleep 60
+APP
