@@ -13,3 +13,17 @@
 5. What happens in a region that I marked as changeable is never a difference, and never keeps a screen from settling.
 6. Every planned sequence ends at the size that it's reported for.
 7. My program can't hang the tester, write to my terminal through it, or stay running after it.
+
+## Other rules
+- The smallest size has the plan's least width and least height, and the largest has the greatest of each, whether or not the plan tries them. Only a `via` line goes beyond them.
+- Growing changes the width and then the height, and shrinking the height and then the width. Each waits for the screen to settle at every step. Rapid resizing swings between the extremes about every 10 ms, and only waits at the end.
+- Keys are sent before any resizing, at the route's first size. Each waits for a settled screen, unless it follows a `wait` line.
+- Trouble on the way to a size counts against that size. If that hides which sizes are at fault, the report also maps the fresh starts alone.
+- Cells are compared by character, colors and attributes, but a space's text color doesn't count unless it can be seen.
+- Claims are checked at the end of every route, on the whole screen, including its changeable regions. If a label is shown several times, any one may meet `centered` or `aligned`. A centered label's margins may differ by one.
+- A blank screen hasn't settled at the start or after the last key. After a resize it has, and is compared.
+- Output with gaps under 5 ms, for up to 30 ms, is one frame, and so is a synchronized update. What's shown within a frame isn't a change.
+- While the program or a descendant is using the processor or a disk, a still screen isn't judged until the timeout. So a program that never sleeps is slow to test.
+- The terminal is an xterm-256color with a dark background and no scrollback. A resize crops the alternate screen, and wraps the main one again. COLUMNS and LINES are unset.
+- At the end of a run the program gets SIGHUP. It and all that it started are killed within about a second.
+- A width or a height is 1 to 65535, as in Linux.
