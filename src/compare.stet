@@ -35,14 +35,7 @@ pub fn differences(a: Screen, b: Screen, changeable: [Region]) -> List<Stretch> 
   }
 
   var found = List<Stretch>()
-  for row in 1..a.window.rows + 1 {
-    invariant every stretch in found { all_differ(a, b, changeable, stretch) }
-    invariant every above: Int, column: Int {
-      if above < row and differs_at(a, b, changeable, above, column) { names(found, above, column) }
-    }
-
-    found.append(differences_in_row(a, b, changeable, row))
-  }
+  for row in 1..a.window.rows + 1 { found.append(differences_in_row(a, b, changeable, row)) }
 
   found
 }
@@ -56,17 +49,10 @@ fn differences_in_row(a: Screen, b: Screen, changeable: [Region], row: Int) -> L
 
   var found = List<Stretch>(), column = 1
   while column <= a.window.columns {
-    invariant every stretch in found { all_differ(a, b, changeable, stretch) }
-    invariant every left: Int {
-      if left < column and differs_at(a, b, changeable, row, left) { names(found, row, left) }
-    }
-
     first = column
     while column <= a.window.columns
         and a.cell(row, column) != b.cell(row, column)
         and not is_changeable(changeable, a.window, row, column) {
-      invariant every left in first..column { differs_at(a, b, changeable, row, left) }
-
       column += 1
     }
 

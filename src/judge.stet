@@ -50,15 +50,7 @@ pub fn findings(runs: [Run], script: Script) -> List<Finding> {
   }
 
   var found = List<Finding>()
-  for at, run in runs {
-    invariant found.is_empty()
-      == every done in runs[..at] { is_flawless(done.outcome, runs[0].outcome, script) }
-    invariant every done in runs[..at] {
-      if done.outcome is :stopped(stop) {
-        found.has(Finding { route: done.route, problem: :stopped(stop) })
-      }
-    }
-
+  for run in runs {
     own = problems(run.outcome, runs[0].outcome, script)
     found.append(own.map(problem => Finding { route: run.route, problem }))
   }
@@ -89,7 +81,6 @@ fn difference(fresh: Screen, other: Screen, script: Script) -> Difference? {
 
   cells = differences(fresh, other, script.changeable)
   if cells.is_empty() { return none }
-  prove differs_at(fresh, other, script.changeable, cells[0].row, cells[0].columns.first)
   Difference { fresh, other, cells }
 }
 

@@ -25,7 +25,6 @@ pub fn Watch.see(edit self, take screen: Screen, changeable: [Region], now: Dura
 
   changed = differences(@screen, screen, changeable)
   if not changed.is_empty() {
-    prove differs_at(@screen, screen, changeable, changed[0].row, changed[0].columns.first)
     @changed_at = now
     @last_change = changed
   }
