@@ -1,6 +1,8 @@
 // These run the real main on a simulated machine, with a scripted child.
 import exec { Script }
-import server/scenarios { CommandResult, run_command, start_command }
+import server/scenarios { CommandResult, run_command, start_command, write_file }
+
+with scenarios
 
 const files: [(Str, [u8])] = [
   ("plan", "run app --fast\nsizes 10x2 20x2\nvisible 'Hello, world'"),
@@ -11,7 +13,7 @@ fn with_plans(scene: fn()) { scenarios.run(main, autostart: false, files: files,
 
 fn greeter() -> Script { Script { steps: [:stdout("Hello, world"), :sleep(1h)] } }
 
-test "the exit code says whether every size that was asked for passed" with scenarios {
+test "the exit code says whether every size that was asked for passed" {
   with_plans(() => {
     Exec.register("app", greeter())
     expect run_command("plan").exit_code == 1
@@ -22,7 +24,7 @@ test "the exit code says whether every size that was asked for passed" with scen
   })
 }
 
-test "a screen can be shown at any size" with scenarios {
+test "a screen can be shown at any size" {
   with_plans(() => {
     Exec.register("app", greeter())
     expect run_command("plan --show 7x3")
@@ -30,7 +32,7 @@ test "a screen can be shown at any size" with scenarios {
   })
 }
 
-test "a mistake is reported with exit code 2, and nothing is run" with scenarios {
+test "a mistake is reported with exit code 2, and nothing is run" {
   with_plans(() => {
     Exec.register("app", greeter())
     expect run_command("typo")
@@ -44,7 +46,7 @@ test "a mistake is reported with exit code 2, and nothing is run" with scenarios
   })
 }
 
-test "someone at a terminal sees each verdict as it comes" with scenarios {
+test "someone at a terminal sees each verdict as it comes" {
   with_plans(() => {
     Exec.register("app", greeter())
     expect run_command("plan").stderr == ""
@@ -52,4 +54,138 @@ test "someone at a terminal sees each verdict as it comes" with scenarios {
     expect process.wait_for_exit(1m) == 1
     expect process.terminal_output().lines()[..2] == ["10x2 FAIL", "20x2 pass"]
   })
+}
+
+// Runs a plan of two sizes, with any more `lines`, on a program that ignores resizing.
+fn expect_report(app: Script, lines: Str, options: Str, exit_code: Int, report: Str) {
+  with_plans(() => {
+    Exec.register("app", app)
+    write_file("plan", "run app\nsizes 12x3 20x3\n{lines}")
+    expect run_command("plan {options}") == CommandResult { exit_code, stdout: report }
+  })
+}
+
+// Prints `first`, then each of `later` after a pause, and then waits.
+fn printer(first: Str, pause: Duration = 0s, later: [Text] = []) -> Script {
+  var app = Script { steps: [:stdout("\u{1b}[?1049h{first}")] }
+  for output in later { app.steps.append([:sleep(pause), :stdout(output)]) }
+  app.steps.push(:sleep(1h))
+  app
+}
+
+fn file_count() -> Script { printer("Files: ..", 500ms, ["\u{1b}[1;8H42"]) }
+
+const untried = "A size that's marked - or isn't shown wasn't tried."
+
+const both_pass = """
+  rows \\ columns    12    20
+               3  pass  pass
+
+  2 sizes: 2 passed. {untried}
+
+  """
+
+test "a blinking screen is unsettled, unless its cell is changeable" {
+  app = printer("Search: _", 530ms, List.filled_by(20, at => "\u{1b}[1;9H{[" ", "_"][at % 2]}"))
+  expect_report(app, "changeable rows 1 columns 9", "--jobs 2", 0, both_pass)
+  expect_report(app, "", "--jobs 2", 1, """
+    12x3 UNSETTLED
+      fresh start
+        the screen changed after it had seemed settled, so mark these cells changeable or raise quiet
+        row 1, column 9
+                |Search:     |
+                         ^
+
+    20x3 UNSETTLED
+      fresh start
+        the screen changed after it had seemed settled, so mark these cells changeable or raise quiet
+        row 1, column 9
+                |Search:             |
+                         ^
+
+    rows \\ columns         12         20
+                 3  UNSETTLED  UNSETTLED
+
+    2 sizes: 0 passed, 2 never settled. {untried}
+
+    """)
+}
+
+test "a counter that ticks every second is unsettled" {
+  app = printer("Up 0s", 1s, List.filled_by(9, at => "\u{1b}[1;4H{at + 1}"))
+  expect_report(app, "", "--only 20x3", 1, """
+    20x3 UNSETTLED
+      fresh start
+        the screen changed after it had seemed settled, so mark these cells changeable or raise quiet
+        row 1, column 4
+                |Up 1s               |
+                    ^
+
+    rows \\ columns  12         20
+                 3   -  UNSETTLED
+
+    2 sizes: 0 passed, 1 never settled, 1 not tried. {untried}
+
+    """)
+}
+
+test "one late change is unsettled, unless quiet is long enough for it" {
+  expect_report(file_count(), "quiet 650ms\nvisible 42", "--jobs 2", 0, both_pass)
+  expect_report(file_count(), "", "--only 12x3", 1, """
+    12x3 UNSETTLED
+      fresh start
+        the screen changed after it had seemed settled, so mark these cells changeable or raise quiet
+        row 1, columns 8-9
+                |Files: 42   |
+                        ^^
+
+    rows \\ columns         12  20
+                 3  UNSETTLED   -
+
+    2 sizes: 0 passed, 1 never settled, 1 not tried. {untried}
+
+    """)
+}
+
+test "a screen is shown as soon as it seems settled" {
+  expect_report(file_count(), "", "--show 12x3", 0, "          1 |Files: ..   |\n")
+}
+
+test "a still screen passes, even with a timeout that's shorter than the watch" {
+  expect_report(printer("Inbox"), "timeout 1s", "--jobs 2", 0, both_pass)
+}
+
+test "a still screen with a resizing flaw fails" {
+  expect_report(printer("Inbox\u{1b}[1;999Hx"), "", "--only 12x3", 1, """
+    12x3 FAIL
+      shrinking: 20x3 > 12x3
+      rapid resizing: 20x3 > 16x3 > 20x3 > 16x3 > 20x3 > 12x3
+        differs from a fresh start in 1 cell
+        row 1, column 12
+          fresh |Inbox      x|
+           here |Inbox       |
+                            ^
+
+    rows \\ columns    12  20
+                 3  FAIL   -
+
+    2 sizes: 0 passed, 1 failed, 1 not tried. {untried}
+
+    """)
+}
+
+test "a program that ends just after it had seemed settled has ended" {
+  app = Script { code: 3, steps: [:stdout("\u{1b}[?1049hInbox"), :sleep(900ms)] }
+  expect_report(app, "quiet 100ms", "--only 12x3", 1, """
+    12x3 ENDED
+      fresh start
+        the program exited with code 3 after starting at 12x3
+              1 |Inbox       |
+
+    rows \\ columns     12  20
+                 3  ENDED   -
+
+    2 sizes: 0 passed, 1 ended the program, 1 not tried. {untried}
+
+    """)
 }

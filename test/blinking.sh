@@ -1,0 +1,24 @@
+#!/bin/sh
+# On a real terminal, a blinking screen is unsettled at every size, and no resize is blamed for it.
+set -e
+
+cat > app.sh <<'APP'
+printf '\033[?1049hSearch:'
+while :; do
+  printf '\033[1;9H_'; sleep 0.53
+  printf '\033[1;9H '; sleep 0.53
+done
+APP
+
+# Takes a line for the plan, the exit code and the summary.
+check() {
+  printf 'run sh app.sh\ncolumns 40 60 80\nrows 10 24\ntimeout 30s\n%s\n' "$1" > plan
+  status=0
+  "$PROGRAM" plan --jobs 6 > out || status=$?
+  if [ "$status" != "$2" ] || ! grep -qF "$3" out || grep -q differs out; then
+    echo "with '$1', it exited with $status and printed:"; cat out; exit 1
+  fi
+}
+
+check '' 1 '6 sizes: 0 passed, 6 never settled.'
+check 'changeable rows 1 columns 9' 0 '6 sizes: 6 passed.'
