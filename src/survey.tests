@@ -2,6 +2,7 @@ import ./fake_app { FakeApp, Flaw }
 import ./judge { Verdict }
 import ./program { Program }
 import ./plan
+import ./playback { Cue, Playback, prints }
 import ./trial
 
 fn survey_of(flaw: Flaw, jobs: Int = 1, lines: Str = "") -> Report {
@@ -61,4 +62,79 @@ test "a map of the fresh starts shows which sizes the trouble comes from" {
     """)
 
   expect not survey_of(each(:sound, :spinner, :never_clears)).text().contains("Fresh starts alone")
+}
+
+// Tries a recording at 8x2, by way of 6x2.
+fn try_recording(cues: [Cue], lines: Str) -> Tried {
+  parsed = plan.parse("run app\nsizes 6x2 8x2\n{lines}")
+  try_size(parsed, parsed.bounds.largest, route => {
+    with Program = Playback(cues) { trial.run(parsed.script, route) }
+  })
+}
+
+// These count in steps of 50 ms.
+type Pause = Int where 1 <= it <= 20
+type Quiet = Int where 1 <= it <= 30
+type Timeout = Int where 1 <= it <= 40
+
+// What a plan may ask for, rightly or not.
+table Request   | line: Str {
+  nothing       | ""
+  key           | "press a"
+  label         | "wait App"
+  label_and_key | "wait App\npress a"
+  absent_label  | "wait Help"
+  broken_claim  | "visible Help"
+}
+
+data Settings { request: Request, quiet: Quiet, slack: Timeout }
+
+fn Settings.lines(self) -> Text {
+  "{@request.line}\nquiet {50 * @quiet}ms\ntimeout {50 * (@quiet + @slack)}ms"
+}
+
+type Motion = blinking | ticking | coloring | synchronized
+
+// Shows "App", and then changes a cell of the second row after each pause, for as long as any
+// plan here can wait.
+fn moving(motion: Motion, pauses: (Pause, Pause, Pause)) -> List<Cue> {
+  var cues: List<Cue> = [prints(0s, "\u{1b}[?1049hApp")], at = 0s
+  while at < 15s {
+    tick = cues.size
+    at += 50ms * [pauses.0, pauses.1, pauses.2][tick % 3]
+    cues.push(
+      prints(
+        at,
+        "\u{1b}[2;3H" + match motion {
+          :blinking => "{[" ", "_"][tick % 2]}"
+          :ticking => "{tick % 10}"
+          :coloring => "\u{1b}[4{tick % 2}m \u{1b}[m"
+          :synchronized => "\u{1b}[?2026h{tick % 10}\u{1b}[?2026l"
+        },
+      )
+    )
+  }
+
+  cues
+}
+
+test "a screen that never pauses for over a second is unsettled, whatever the plan" (
+  motion: Motion,
+  pauses: (Pause, Pause, Pause),
+  settings: Settings,
+) {
+  expect try_recording(moving(motion, pauses), settings.lines()).verdict == :unsettled
+}
+
+test "a screen that only moves in a changeable region is judged like a still one" (
+  motion: Motion,
+  pauses: (Pause, Pause, Pause),
+  settings: Settings,
+) {
+  lines = "{settings.lines()}\nchangeable rows 2 columns 3"
+  cues = moving(motion, pauses)
+  tried = try_recording(cues, lines)
+  expect tried == try_recording(cues[..1], lines)
+  expect tried.verdict
+    == if settings.request is :absent_label | :broken_claim { :failed } else { :passed }
 }
