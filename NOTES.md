@@ -1,9 +1,7 @@
 # Notes
 
 ## Open questions about the spec
-- **Which sizes does a resize start from?** The spec doesn't say. No run leaves the range of sizes that the plan gives, since a program may rightly refuse a smaller window. So nothing grows to the smallest size, and nothing shrinks to the largest.
-- **What if one size has several kinds of trouble?** The report lists them all, and the map shows the first of: never settled, the program ended, failed, fresh starts vary.
-- **Is the cursor part of the screen?** The spec speaks of cells, so it isn't compared.
+- **What if a `wait` label never comes, on a screen that blinks?** The wait gives up as usual, but a blinking screen must never be FAIL. So the first fresh start is watched then too, and a change makes the size UNSETTLED, even if it's the label arriving late.
 
 ## Rules that must always hold
 1. A size that wasn't tried to the end is never shown as passing.
@@ -13,11 +11,18 @@
 5. What happens in a region that I marked as changeable is never a difference, and never keeps a screen from settling.
 6. Every planned sequence ends at the size that it's reported for.
 7. My program can't hang the tester, write to my terminal through it, or stay running after it.
+8. A screen that keeps changing by itself outside my changeable regions, with pauses of a second or less, is UNSETTLED, never pass or FAIL.
+9. Watching for that changes nothing in the report on a screen that stays still, or changes only in those regions, and takes at most about 1.2 seconds for each size.
 
 ## Other rules
+- No run leaves the range of sizes that the plan gives, since a program may rightly refuse a smaller window. So nothing grows to the smallest size, and nothing shrinks to the largest.
+- If one size has several kinds of trouble, the report lists them all, and the map shows the first of: never settled, the program ended, failed, fresh starts vary.
+- The cursor isn't part of the screen, so it isn't compared.
 - The smallest size has the plan's least width and least height, and the largest has the greatest of each, whether or not the plan tries them. Only a `via` line goes beyond them.
 - Growing changes the width and then the height, and shrinking the height and then the width. Each waits for the screen to settle at every step. Rapid resizing swings between the extremes about every 10 ms, and only waits at the end.
 - Keys are sent before any resizing, at the route's first size. Each waits for a settled screen, unless it follows a `wait` line.
+- The 1.2 seconds of a fresh start's watch count from the last change, key or `wait` label. The screen that's judged is the one from before the watch.
+- If the first fresh start gave no screen, no route is compared with it, but claims are still checked on the others.
 - Trouble on the way to a size counts against that size. If that hides which sizes are at fault, the report also maps the fresh starts alone.
 - Cells are compared by character, colors and attributes, but a space's text color doesn't count unless it can be seen.
 - Claims are checked at the end of every route, on the whole screen, including its changeable regions. If a label is shown several times, any one may meet `centered` or `aligned`. A centered label's margins may differ by one.

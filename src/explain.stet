@@ -52,6 +52,7 @@ pub fn stop(reason: Stop, changeable: [Region]) -> Text {
   Stop { cause, after, screen } = reason
   headline = match cause {
     :restless(_) => "the screen never settled after {after}, and these cells changed last"
+    :changed_late(_) => "the screen changed after it had seemed settled, so mark these cells changeable or raise quiet"
     :blank => "the screen stayed blank, outside any changeable regions, after {after}"
     :unfinished_frame => "a synchronized update never ended after {after}"
     :label_missing(label) => "\"{label}\" never appeared after {after}"
@@ -60,7 +61,7 @@ pub fn stop(reason: Stop, changeable: [Region]) -> Text {
   }
 
   "    {headline}\n" + match cause {
-    :restless(cells) => evidence(screen, cells, changeable)
+    :restless(cells) | :changed_late(cells) => evidence(screen, cells, changeable)
     :ended(_) => whole(screen, [])  // Its last words may be anywhere.
     :blank | :unfinished_frame | :label_missing(_) => whole(screen, changeable)
   }

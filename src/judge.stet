@@ -98,7 +98,7 @@ pub fn is_unrepeatable(found: [Finding]) -> Bool {
 fn Problem.verdict(self, is_unrepeatable: Bool) -> Verdict {
   match self {
     :stopped(stop) => match stop.cause {
-      :restless(_) | :blank | :unfinished_frame => :unsettled
+      :restless(_) | :changed_late(_) | :blank | :unfinished_frame => :unsettled
       :ended(_) => :ended
       :label_missing(_) => :failed
     }
@@ -110,7 +110,8 @@ fn Problem.verdict(self, is_unrepeatable: Bool) -> Verdict {
 pub fn verdict(found: [Finding]) -> Verdict {
   claim (result == :passed) == found.is_empty()
   claim (result == :unsettled) == any finding in found {
-    finding.problem is :stopped(stop) and stop.cause is :restless(_) | :blank | :unfinished_frame
+    finding.problem is :stopped(stop)
+      and stop.cause is :restless(_) | :changed_late(_) | :blank | :unfinished_frame
   }
 
   varies = is_unrepeatable(found)

@@ -43,5 +43,6 @@ test "a run that gave no screen decides the verdict" {
   expect judged(runs + [stops(:shrink, :ended(:exited(0)))]) == :ended
   expect judged(runs + [stops(:shrink, :ended(:exited(0))), stops(:rapid, :blank)]) == :unsettled
   expect judged([stops(:fresh, :restless([])), shows(:grow, "a")]) == :unsettled
+  expect judged([stops(:fresh, :changed_late([])), shows(:grow, "a")]) == :unsettled
   expect judged([stops(:fresh, :label_missing("OK")), shows(:grow, "a")]) == :failed
 }

@@ -8,6 +8,7 @@ pub table Way | description: Str | is_fresh: Bool {
   rapid       | "rapid resizing" | false
   detour      | "planned route"  | false
   fresh_again | "second start"   | true
+  preview     | "preview"        | true  // This is for --show, which judges nothing.
 }
 
 // The program starts in the first window, and is resized to each of the others in turn.

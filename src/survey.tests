@@ -38,15 +38,15 @@ test "a claim fails only at the sizes that break it" {
     == [:failed, :passed, :failed, :passed]
 }
 
-// Each size takes over 800 ms, since it has at least four screens to wait for.
+// Each size takes over 1800 ms, since it has at least four screens to wait for, and watches one.
 test "a size that's interrupted partway isn't reported" (tenths: u8, is_parallel: Bool) {
-  limit = 100ms * (Int(tenths) % 80)
+  limit = 100ms * (Int(tenths) % 120)
   report =
     tasks.limit_waits(limit, () => survey_of(:drops_rapid_resizes, if is_parallel { 4 } else { 1 }))
   whole = survey_of(:drops_rapid_resizes)
   expect report.tried.all((window, tried) => whole.tried.get(window) == tried)
-  if limit < 800ms { expect report.tried.is_empty() }
-  if limit > 7s { expect report.tried.size == 4 }
+  if limit < 1800ms { expect report.tried.is_empty() }
+  if limit > 11s { expect report.tried.size == 4 }
 }
 
 test "a map of the fresh starts shows which sizes the trouble comes from" {

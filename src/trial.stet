@@ -17,6 +17,7 @@ pub data Stop { cause: Cause, after: Text, screen: Screen }
 
 pub type Cause =
   | restless(List<Stretch>)
+  | changed_late(List<Stretch>)
   | blank
   | unfinished_frame
   | label_missing(Text)
@@ -31,16 +32,21 @@ const longest_frame = 30ms
 // This is about how often a window reports its size while its corner is dragged.
 const rapid_gap = 10ms
 
+// A screen that blinks or ticks at least once a second is never still for this long.
+const lasting_stillness = 1200ms
+
 // What a wait is for. `content` is a settled screen that isn't blank, since a program that's slow
 // to start shows a blank one too.
 type Goal = stillness | content | label(Text)
 
 // `frame_start` is when the latest unbroken output began, and is none during a pause.
+// `still_for` is how long the latest screen that seemed settled was seen to stay the same.
 type Trial {
   script: read Script,
   pane: tui.Pane,
   last_action: Text,
   frame_start: MonotonicTime? = none,
+  still_for: Duration = 0s,
 }
 
 // The program has to have just started, in the route's first window.
@@ -52,7 +58,18 @@ pub fn run(script: Script, route: Route) -> Outcome {
   pane.set_colors(foreground: (229, 229, 229), background: (0, 0, 0))
 
   var trial = Trial { script, pane, last_action: "starting at {start}" }
-  :settled(trial.follow(route) catch Stop(stop) { return :stopped(stop) })
+  outcome = Outcome.settled(trial.follow(route)) catch Stop(stop) { :stopped(stop) }
+  if route.way == :fresh and outcome.seemed_settled() {
+    trial.keep_watching() catch Stop(stop) { return :stopped(stop) }
+  }
+
+  // Claims read changeable cells too, so it's the screen from before the watch that's judged.
+  outcome
+}
+
+// A wait only blames a label for being missing if the screen seems settled without it.
+fn Outcome.seemed_settled(self) -> Bool {
+  self is :settled(_) | :stopped(Stop { cause: :label_missing(_), .. })
 }
 
 fn Trial.follow(edit self, route: Route) -> Screen {
@@ -138,9 +155,24 @@ fn Trial.wait_for(edit self, goal: Goal) -> Screen {
       :never_settled if watch.is_still(script.quiet, now) => fail @stop(:unfinished_frame)
       :never_settled => fail @stop(:restless(watch.last_change))
       :settled => {
+        @still_for = now - watch.changed_at
         cause = lack else return watch.screen
         if now >= script.timeout { fail @stop(cause) }
       }
+    }
+  }
+}
+
+// Fails with a Stop if a screen that has just seemed settled changes before its stillness lasts.
+fn Trial.keep_watching(edit self) {
+  var now = Clock.monotonic()
+  end = now + (lasting_stillness - @still_for)
+  settled = Screen.of(@pane)
+  while now < end {
+    now = Clock.monotonic()  // As in a wait, the time is read before the output.
+    if @read_frame() and not @pane.is_updating() {
+      cells = differences(settled, Screen.of(@pane), @script.changeable)
+      if not cells.is_empty() { fail @stop(:changed_late(cells)) }
     }
   }
 }

@@ -2,18 +2,21 @@ import ./screen { text_of }
 import ./fake_app { FakeApp, Flaw }
 import ./helpers { size }
 import ./plan
+import ./playback { Cue, Playback, prints }
 import ./routes { Way }
 
 // Returns the screen's rows, or why there's none to judge.
+fn summary(result: Outcome) -> Text {
+  match result {
+    :settled(screen) => screen.lines.map(line => copy text_of(line).trim_end()).join("|")
+    :stopped(stop) => "{stop.cause} after {stop.after}"
+  }
+}
+
 fn outcome(flaw: Flaw, sizes: Str, lines: Str = "", way: Way = :detour) -> Text {
   route = Route { way, windows: sizes.words().map(size) }
   script = plan.parse("run app\nsizes 1x1 2x2\n{lines}").script
-  with Program = FakeApp(flaw, route.windows[0]) {
-    match run(script, route) {
-      :settled(screen) => screen.lines.map(line => copy text_of(line).trim_end()).join("|")
-      :stopped(stop) => "{stop.cause} after {stop.after}"
-    }
-  }
+  with Program = FakeApp(flaw, route.windows[0]) { summary(run(script, route)) }
 }
 
 test "keys are sent in order, and then the window is resized" {
@@ -64,4 +67,53 @@ test "no flaw keeps a wait going past its timeout" (flaw: Flaw) {
   start = Clock.monotonic()
   _ = outcome(flaw, "20x2", "timeout 1s")
   expect Clock.monotonic() - start < 1100ms
+}
+
+// Plays "App" and then `cues`. Returns the summary, and how long the run took.
+fn played(cues: [Cue], lines: Str = "", way: Way = :fresh) -> (Text, Duration) {
+  script = plan.parse("run app\nsizes 1x1 2x2\n{lines}").script
+  start = Clock.monotonic()
+  result = with Program = Playback([prints(0s, "App")] + cues) {
+    run(script, Route { way, windows: [size("8x1")] })
+  }
+
+  (summary(result), Clock.monotonic() - start)
+}
+
+const changed_late = "changed_late([Stretch \{ row: 1, columns: 4 }]) after starting at 8x1"
+
+test "a fresh start is watched until it has been still for 1.2 seconds in all" {
+  lines = "quiet {each("200ms", "900ms")}\ntimeout {each("1100ms", "5s")}"
+  expect played([prints(100ms, "\rB"), prints(1280ms, "\rBpp1")], lines).0 == changed_late
+  (shown, took) = played([prints(100ms, "\rB"), prints(1350ms, "\rBpp1")], lines)
+  expect shown == "Bpp" and 1300ms <= took < 1350ms
+}
+
+test "a screen that has been still for that long already isn't watched" {
+  expect played([], "quiet 2s").1 == played([], "quiet 2s", :fresh_again).1
+}
+
+test "no other start is watched" {
+  (shown, took) = played([prints(500ms, "1")], way: each(:fresh_again, :preview))
+  expect shown == "App" and took < 250ms
+}
+
+test "the first change counts, even if it's undone or more follow" {
+  expect played([prints(500ms, "1"), prints(550ms, each("\rApp ", "23"))]).0 == changed_late
+}
+
+test "drawing the same screen again isn't a change, even after a clear" {
+  expect played([prints(500ms, "\u{1b}[2J"), prints(502ms, "\rApp")]).0 == "App"
+  expect played([prints(500ms, "\u{1b}[?2026h\u{1b}[2J"), prints(600ms, "\rApp\u{1b}[?2026l")]).0
+    == "App"
+}
+
+test "changeable cells are judged as they were before the watch" {
+  expect played([prints(500ms, "1")], "changeable columns 4").0 == "App"
+}
+
+test "a label is only missing from a screen that stays still" {
+  lines = "wait Help\ntimeout 300ms"
+  expect played([], lines).0 == "label_missing(\"Help\") after starting at 8x1"
+  expect played([prints(1s, "1")], lines).0 == changed_late
 }
