@@ -2,6 +2,7 @@
 
 ## Open questions about the spec
 - **What if a `wait` label never comes, on a screen that blinks?** The wait gives up as usual, but a blinking screen must never be FAIL. So the first fresh start is watched then too, and a change makes the size UNSETTLED, even if it's the label arriving late.
+- **What if the screen changes during the watch, and then the program ends?** A crash usually prints something first. So an ending within 100 ms of the change is ENDED, and after that the size is UNSETTLED.
 
 ## Rules that must always hold
 1. A size that wasn't tried to the end is never shown as passing.

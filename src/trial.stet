@@ -35,6 +35,10 @@ const rapid_gap = 10ms
 // A screen that blinks or ticks at least once a second is never still for this long.
 const lasting_stillness = 1200ms
 
+// A program that ends this soon after a change was only leaving its screen or printing its last
+// words, so it's the ending that's reported.
+const exit_gap = 100ms
+
 // What a wait is for. `content` is a settled screen that isn't blank, since a program that's slow
 // to start shows a blank one too.
 type Goal = stillness | content | label(Text)
@@ -172,7 +176,11 @@ fn Trial.keep_watching(edit self) {
     now = Clock.monotonic()  // As in a wait, the time is read before the output.
     if @read_frame() and not @pane.is_updating() {
       cells = differences(settled, Screen.of(@pane), @script.changeable)
-      if not cells.is_empty() { fail @stop(:changed_late(cells)) }
+      if not cells.is_empty() {
+        changed = @stop(:changed_late(cells))
+        @pass_time(exit_gap)
+        fail changed
+      }
     }
   }
 }

@@ -117,3 +117,10 @@ test "a label is only missing from a screen that stays still" {
   expect played([], lines).0 == "label_missing(\"Help\") after starting at 8x1"
   expect played([prints(1s, "1")], lines).0 == changed_late
 }
+
+test "last words are part of an ending, but an earlier change isn't" {
+  ending = Cue { at: 900ms, heard: :ended(:exited(1)) }
+  expect played([prints(each(850ms, 899ms), "1"), ending]).0
+    == "ended(exited(1)) after starting at 8x1"
+  expect played([prints(500ms, "1"), ending]).0 == changed_late
+}
