@@ -172,15 +172,23 @@ fn Trial.keep_watching(edit self) {
   var now = Clock.monotonic()
   end = now + (lasting_stillness - @still_for)
   settled = Screen.of(@pane)
-  while now < end {
+
+  // A synchronized update that has touched the screen may yet put it back, so only its end tells.
+  var is_in_doubt = false
+  while now < end or is_in_doubt {
+    if now >= end + @script.timeout { fail @stop(:unfinished_frame) }
     now = Clock.monotonic()  // As in a wait, the time is read before the output.
-    if @read_frame() and not @pane.is_updating() {
-      cells = differences(settled, Screen.of(@pane), @script.changeable)
-      if not cells.is_empty() {
-        changed = @stop(:changed_late(cells))
-        @pass_time(exit_gap)
-        fail changed
-      }
+    if not @read_frame() { continue }
+
+    cells = differences(settled, Screen.of(@pane), @script.changeable)
+    if @pane.is_updating() {
+      if not cells.is_empty() { is_in_doubt = true }
+    } else if cells.is_empty() {
+      is_in_doubt = false
+    } else {
+      changed = @stop(:changed_late(cells))
+      @pass_time(exit_gap)
+      fail changed
     }
   }
 }

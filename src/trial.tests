@@ -80,6 +80,8 @@ fn played(cues: [Cue], lines: Str = "", way: Way = :fresh) -> (Text, Duration) {
   (summary(result), Clock.monotonic() - start)
 }
 
+const begin_update = "\u{1b}[?2026h"
+const end_update = "\u{1b}[?2026l"
 const changed_late = "changed_late([Stretch \{ row: 1, columns: 4 }]) after starting at 8x1"
 
 test "a fresh start is watched until it has been still for 1.2 seconds in all" {
@@ -104,7 +106,7 @@ test "the first change counts, even if it's undone or more follow" {
 
 test "drawing the same screen again isn't a change, even after a clear" {
   expect played([prints(500ms, "\u{1b}[2J"), prints(502ms, "\rApp")]).0 == "App"
-  expect played([prints(500ms, "\u{1b}[?2026h\u{1b}[2J"), prints(600ms, "\rApp\u{1b}[?2026l")]).0
+  expect played([prints(500ms, "{begin_update}\u{1b}[2J"), prints(600ms, "\rApp{end_update}")]).0
     == "App"
 }
 
@@ -123,4 +125,25 @@ test "last words are part of an ending, but an earlier change isn't" {
   expect played([prints(each(850ms, 899ms), "1"), ending]).0
     == "ended(exited(1)) after starting at 8x1"
   expect played([prints(500ms, "1"), ending]).0 == changed_late
+}
+
+test "an update that's half drawn when the watch is up is waited for" {
+  clearing = prints(1100ms, "{begin_update}\u{1b}[2J")
+  expect played([clearing, prints(1300ms, "\rApp{end_update}")]).0 == "App"
+  expect played([clearing, prints(1300ms, "\rApp1{end_update}")]).0 == changed_late
+  (shown, took) = played([clearing], "timeout 1s")
+  expect shown == "unfinished_frame after starting at 8x1" and took < 2250ms
+}
+
+test "an open update that has drawn nothing new doesn't hold up the watch" {
+  (shown, took) = played([prints(500ms, "{begin_update}\rApp")])
+  expect shown == "App" and took < 1250ms
+}
+
+test "blinking can't hide in updates that follow each other with no gap" {
+  blinks = List.filled_by(20, at => {
+    prints(500ms * (at + 1), "{begin_update}\rApp{["_", " "][at % 2]}{end_update}{begin_update}")
+  })
+
+  expect played(blinks).0 == "unfinished_frame after starting at 8x1"
 }
