@@ -4,7 +4,7 @@ import time
 import extra/tui
 import ./labels { Alignment, Breach, Expectation, Label }
 import ./regions { Band, Offset, Region }
-import ./routes { Bounds }
+import ./routes { Bounds, is_between }
 import ./screen { Screen }
 import ./window { Extent, Window, parse_extent }
 
@@ -46,7 +46,21 @@ type Draft {
   script: Script = Script {},
 }
 
+// The bounds have the least and the greatest of the sizes' widths and heights.
+spec fn is_range_of(bounds: Bounds, sizes: [Window]) -> Bool {
+  Bounds { smallest, largest } = bounds
+  (every window in sizes { is_between(window, smallest, largest) })
+    and (any window in sizes { window.columns == smallest.columns })
+    and (any window in sizes { window.rows == smallest.rows })
+    and (any window in sizes { window.columns == largest.columns })
+    and (any window in sizes { window.rows == largest.rows })
+}
+
 pub fn parse(text: Str) -> Plan {
+  claim if succeeds {
+    result.sizes.size >= 2 and is_range_of(result.bounds, result.sizes)
+  }
+
   var draft = Draft {}
   for index, line in text.lines() {
     draft.add_line(line.trim()) catch e { fail PlanError { line: index + 1, message: e.message } }
@@ -113,6 +127,8 @@ fn Draft.finish(take self) -> Plan {
 }
 
 fn bounds_of(sizes: [Window]) -> Bounds {
+  claim is_range_of(result, sizes)
+
   var smallest = sizes[0], largest = sizes[0]
   for window in sizes {
     smallest.columns = min(smallest.columns, window.columns)
