@@ -1,5 +1,5 @@
 // Turns the runs at one size into findings, and the findings into a verdict.
-import ./compare { Stretch, differences, differs_at }
+import ./compare { Stretch, differences, look_alike, names_exactly }
 import ./labels { Breach }
 import ./plan { Claim, Script }
 import ./routes { Route }
@@ -23,11 +23,6 @@ pub table Verdict | word: Str   | meaning: Str {
   passed          | "pass"      | "passed"
 }
 
-spec fn look_alike(a: Screen, b: Screen, script: Script) -> Bool {
-  a.window == b.window
-    and every row: Int, column: Int { not differs_at(a, b, script.changeable, row, column) }
-}
-
 spec fn keeps_claims(screen: Screen, script: Script) -> Bool {
   every rule in script.claims { rule.breach(screen) is none }
 }
@@ -36,7 +31,11 @@ spec fn keeps_claims(screen: Screen, script: Script) -> Bool {
 spec fn is_flawless(outcome: Outcome, fresh: Outcome, script: Script) -> Bool {
   outcome is :settled(screen)
     and keeps_claims(screen, script)
-    and if fresh is :settled(reference) { look_alike(reference, screen, script) } else { true }
+    and if fresh is :settled(reference) {
+      look_alike(reference, screen, script.changeable)
+    } else {
+      true
+    }
 }
 
 // `runs` begins with the fresh start.
@@ -77,7 +76,12 @@ fn problems(outcome: Outcome, fresh: Outcome, script: Script) -> List<Problem> {
 }
 
 fn difference(fresh: Screen, other: Screen, script: Script) -> Difference? {
-  claim (result is none) == look_alike(fresh, other, script)
+  claim (result is none) == look_alike(fresh, other, script.changeable)
+  claim if result is some(found) {
+    found.fresh == fresh
+      and found.other == other
+      and names_exactly(found.cells, fresh, other, script.changeable)
+  }
 
   cells = differences(fresh, other, script.changeable)
   if cells.is_empty() { return none }

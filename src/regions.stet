@@ -1,5 +1,5 @@
 // The parts of a screen that a plan marks as changeable, such as a clock.
-import ./window { Window }
+import ./window { Extent, Window }
 
 // A row or a column. 1 is the first and -1 is the last, so a region can follow the far edge.
 pub type Offset = Int where -0xffff <= it <= 0xffff and it != 0
@@ -17,8 +17,25 @@ fn Band.has(self, at: Int, extent: Size) -> Bool {
   position(@first, extent) <= at <= position(@last, extent)
 }
 
+// A positive end counts from the near edge, and a negative one from the far edge.
+spec fn spans(band: Band, at: Int, extent: Int) -> Bool {
+  from_far_edge = at - extent - 1
+  (if band.first > 0 { at >= band.first } else { from_far_edge >= band.first })
+    and (if band.last > 0 { at <= band.last } else { from_far_edge <= band.last })
+}
+
+// Other modules' claims use this and not the code below, so they don't share its mistakes.
+pub spec fn is_marked(regions: [Region], window: Window, row: Int, column: Int) -> Bool {
+  any region in regions {
+    spans(region.rows, row, window.rows) and spans(region.columns, column, window.columns)
+  }
+}
+
+// Omitting rows or columns means all of them, at any size.
+claim every extent: Extent, at: Int { spans(Band {}, at, extent) == (1 <= at <= extent) }
+
 pub fn is_changeable(regions: [Region], window: Window, row: Int, column: Int) -> Bool {
-  claim if regions.is_empty() { not result }
+  claim result == is_marked(regions, window, row, column)
 
   regions.any(region => {
     region.rows.has(row, window.rows) and region.columns.has(column, window.columns)
