@@ -39,11 +39,44 @@ pub fn Expectation.breach(self, screen: Screen) -> Breach? {
   }
 }
 
+// What the cells read as. A wide character is in two of them, and is read once.
+spec fn spelling(cells: [Cell]) -> [u8] {
+  last = cells.last() else return []
+  spelling(cells[..cells.size - 1]) + if last.is_right_half { [] } else { last.text.bytes }
+}
+
+// Whether the first `width` cells read as the label, with no character cut in half at either end.
+spec fn begins_with(cells: [Cell], width: Int, label: Str) -> Bool {
+  1 <= width <= cells.size
+    and spelling(cells[..width]) == label.bytes
+    and not cells[0].is_right_half
+    and (width == cells.size or not cells[width].is_right_half)
+}
+
+pub spec fn is_shown_at(screen: Screen, label: Str, place: Stretch) -> Bool {
+  Span { first, last } = place.columns
+  1 <= place.row <= screen.window.rows
+    and 1 <= first <= screen.window.columns
+    and begins_with(screen.lines[place.row - 1][first - 1..], last - first + 1, label)
+}
+
 // Returns each place where the whole label is shown within one row, in reading order.
 pub fn find(screen: Screen, label: Str) -> List<Stretch> {
+  require not label.is_empty()
+  claim every place in result { is_shown_at(screen, label, place) }
+  claim every place: Stretch {
+    if is_shown_at(screen, label, place) { result.has(place) }
+  }
+
+  claim every at in 1..result.size { result[at - 1] != result[at] }
+
   var places = List<Stretch>()
   for row, line in screen.lines {
+    invariant has_all_before(places, screen, label, row + 1, 1)
+
     for column in 0..line.size {
+      invariant has_all_before(places, screen, label, row + 1, column + 1)
+
       width = matched_width(line[column..], label) else continue
       places.push(Stretch {
         row: row + 1,
@@ -55,13 +88,57 @@ pub fn find(screen: Screen, label: Str) -> List<Stretch> {
   places
 }
 
+// Whether `places` has each copy of the label that starts before this cell, once, and no others.
+spec fn has_all_before(
+  places: [Stretch],
+  screen: Screen,
+  label: Str,
+  row: Int,
+  column: Int,
+) -> Bool {
+  (every place in places {
+    is_shown_at(screen, label, place) and starts_before(place, row, column)
+  })
+    and (every place: Stretch {
+      if is_shown_at(screen, label, place) and starts_before(place, row, column) {
+        places.has(place)
+      }
+    })
+    and every at in 1..places.size { places[at - 1] != places[at] }
+}
+
+spec fn starts_before(place: Stretch, row: Int, column: Int) -> Bool {
+  place.row < row or (place.row == row and place.columns.first < column)
+}
+
 // Returns how many cells the label takes, if they start with it.
 fn matched_width(cells: [Cell], label: Str) -> Int? {
+  require not label.is_empty()
+  claim if result is some(width) { begins_with(cells, width, label) }
+  claim every width: Int {
+    if begins_with(cells, width, label) { result == width }
+  }
+
   var rest = label
   for at, cell in cells {
+    invariant spelling(cells[..at]) + rest.bytes == label.bytes
+    invariant at == 0 or not cells[0].is_right_half
+    invariant every width in 0..at { not begins_with(cells, width, label) }
+
     if cell.is_right_half {
       if at == 0 { return none }
       continue
+    }
+
+    // Any longer match has this cell's text next.
+    prove every width in at + 1..=cells.size {
+      if begins_with(cells, width, label) {
+        rest.starts_with(cell.text) and rest.is_boundary(cell.text.size)
+      }
+    } by {
+      spelling_grows(cells, at, width)
+      prove appears_at(rest.bytes, cell.text.bytes, 0)
+      utf8_match(rest.bytes, cell.text.bytes, 0)
     }
 
     if rest.is_empty() { return at }
@@ -69,6 +146,13 @@ fn matched_width(cells: [Cell], label: Str) -> Int? {
   }
 
   if rest.is_empty() { cells.size } else { none }
+}
+
+proof fn spelling_grows(cells: [Cell], at: Int, width: Int) {
+  require 0 <= at < width <= cells.size and not cells[at].is_right_half
+  claim (spelling(cells[..at]) + cells[at].text.bytes).is_prefix_of(spelling(cells[..width]))
+
+  if at + 1 < width { spelling_grows(cells, at, width - 1) }
 }
 
 // If the label isn't shown whole, this looks for the longest piece that clipping could have left.

@@ -8,6 +8,7 @@ const joiner: Char = '\u{200d}'
 // `text` is one character with its marks. Both cells of a wide character have it, so that both
 // differ when it's replaced.
 pub data Cell { text: Text = " ", style: tui.Style = tui.Style {}, is_right_half: Bool = false }
+  where not text.is_empty()
 
 pub type Screen { pub readonly window: Window, pub readonly lines: List<List<Cell>> }
   where lines.size == window.rows, lines.all(line => line.size == window.columns)
