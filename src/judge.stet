@@ -24,7 +24,7 @@ pub table Verdict | word: Str   | meaning: Str {
 }
 
 spec fn keeps_claims(screen: Screen, script: Script) -> Bool {
-  every rule in script.claims { rule.breach(screen) is none }
+  every rule in script.claims { rule.holds(screen) }
 }
 
 // With no fresh screen to compare with, only the claims can be checked.

@@ -19,7 +19,56 @@ pub data Breach { reason: Text, places: List<Stretch> = [] }
 // A shorter piece of a label would mostly turn up by chance, unless it's at the window's edge.
 const shortest_remnant = 3
 
+// What each line of a plan means, as README.md gives it.
+pub spec fn Expectation.holds(self, screen: Screen) -> Bool {
+  match self {
+    :visible(label) => is_shown(screen, label)
+    :absent(label) => not is_shown(screen, label)
+    :once(label) => is_shown(screen, label) and not is_repeated(screen, label)
+    :centered(label) => is_centered(screen, label)
+    :aligned(alignment, labels) => line_up(screen, alignment, labels)
+  }
+}
+
+pub spec fn is_shown(screen: Screen, label: Str) -> Bool {
+  any place: Stretch { is_shown_at(screen, label, place) }
+}
+
+spec fn is_repeated(screen: Screen, label: Str) -> Bool {
+  any one: Stretch, other: Stretch {
+    one != other and is_shown_at(screen, label, one) and is_shown_at(screen, label, other)
+  }
+}
+
+// The label's middle is within half a column of the window's.
+spec fn is_centered(screen: Screen, label: Str) -> Bool {
+  any place: Stretch {
+    is_shown_at(screen, label, place)
+      and screen.window.columns
+        <= place.columns.first + place.columns.last
+        <= screen.window.columns + 2
+  }
+}
+
+spec fn line_up(screen: Screen, alignment: Alignment, labels: [Label]) -> Bool {
+  any line: Int {
+    every label in labels { is_shown_on(screen, label, alignment, line) }
+  }
+}
+
+spec fn is_shown_on(screen: Screen, label: Str, alignment: Alignment, line: Int) -> Bool {
+  any place: Stretch {
+    is_shown_at(screen, label, place) and match alignment {
+      :left => place.columns.first == line
+      :right => place.columns.last == line
+      :row => place.row == line
+    }
+  }
+}
+
 pub fn Expectation.breach(self, screen: Screen) -> Breach? {
+  claim (result is none) == @holds(screen)
+
   match self {
     :visible(label) => missing(screen, label)
     :absent(label) => {
@@ -157,6 +206,8 @@ proof fn spelling_grows(cells: [Cell], at: Int, width: Int) {
 
 // If the label isn't shown whole, this looks for the longest piece that clipping could have left.
 fn missing(screen: Screen, label: Str) -> Breach? {
+  claim (result is none) == is_shown(screen, label)
+
   if not find(screen, label).is_empty() { return none }
 
   chars = label.char_list()
@@ -181,20 +232,33 @@ fn missing(screen: Screen, label: Str) -> Breach? {
 
 // The margins may differ by one, since an odd number of spare columns can't be halved.
 fn off_center(screen: Screen, label: Str) -> Breach? {
+  claim (result is none) == is_centered(screen, label)
+
   places = find(screen, label)
-  is_centered = places.any(place => {
+  is_in_middle = places.any(place => {
     ((place.columns.first - 1) - (screen.window.columns - place.columns.last)).abs() <= 1
   })
 
-  if is_centered { none } else { Breach { reason: "it's off center", places } }
+  if is_in_middle { none } else { Breach { reason: "it's off center", places } }
 }
 
 // A label may be shown several times, and any one of those may be the one that lines up.
 fn misaligned(screen: Screen, alignment: Alignment, labels: [Label]) -> Breach? {
+  require not labels.is_empty()
+  claim (result is none) == line_up(screen, alignment, labels)
+
   found = labels.map(label => find(screen, label))
   is_aligned = found[0].any(anchor => {
     found.all(places => places.any(place => alignment.edge(place) == alignment.edge(anchor)))
   })
+
+  prove every anchor in found[0] {
+    if found.all(places => places.any(place => alignment.edge(place) == alignment.edge(anchor))) {
+      every label in labels {
+        is_shown_on(screen, label, alignment, alignment.edge(anchor))
+      }
+    }
+  }
 
   if is_aligned {
     none

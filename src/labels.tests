@@ -63,3 +63,7 @@ test "labels are found where a plain search finds them" (line: [Bool; 12], sough
 
   expect find(draw("12x3", "\n{text}"), label) == expected
 }
+
+test "a label's own spaces aren't taken for what clipping left of it" {
+  expect judge(:visible(" OK "), "") == `" OK " is nowhere on the screen`
+}

@@ -30,7 +30,15 @@ pub type Step = press(tui.Keystroke) | write(Text) | wait_for(Label)
 // `source` is the plan's line, for the report. The claim applies to windows that `from` fits in.
 pub data Claim { source: Text, expectation: Expectation, from: Window? = none }
 
+pub spec fn Claim.holds(self, screen: Screen) -> Bool {
+  is_exempt = @from is some(least)
+    and (screen.window.columns < least.columns or screen.window.rows < least.rows)
+  is_exempt or @expectation.holds(screen)
+}
+
 pub fn Claim.breach(self, screen: Screen) -> Breach? {
+  claim (result is none) == @holds(screen)
+
   if @from is some(least) and not least.fits_in(screen.window) { return none }
   @expectation.breach(screen)
 }

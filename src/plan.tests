@@ -23,6 +23,9 @@ test "every kind of line is read" {
     type ":set all"
     visible "Save as"
     from 60x1 aligned left Name Town
+    centered Settings
+    once OK
+    absent Error
     changeable rows 1 columns -8..-1
     changeable rows -1
     quiet 50ms
@@ -46,6 +49,9 @@ test "every kind of line is read" {
         expectation: :aligned(:left, ["Name", "Town"]),
         from: size("60x1"),
       },
+      Claim { source: "centered Settings", expectation: :centered("Settings") },
+      Claim { source: "once OK", expectation: :once("OK") },
+      Claim { source: "absent Error", expectation: :absent("Error") },
     ],
     changeable: [
       Region { rows: Band { first: 1, last: 1 }, columns: Band { first: -8, last: -1 } },
@@ -78,6 +84,7 @@ test "a line that makes no sense is refused" {
     "columns 0",
     "columns 65536",
     "columns 9..5",
+    "columns 5..wide",
     "rows 1..5/0",
     "rows 5/2",
     "sizes 80",
@@ -90,6 +97,7 @@ test "a line that makes no sense is refused" {
     "from 60x1 press q",
     "changeable rows 0",
     "changeable rows 5..2",
+    "changeable rows 1..end",
     "changeable clock",
     "quiet 0s",
     "timeout soon",
