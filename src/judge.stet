@@ -38,6 +38,33 @@ spec fn is_flawless(outcome: Outcome, fresh: Outcome, script: Script) -> Bool {
     }
 }
 
+// Whether this really went wrong in a run.
+spec fn is_problem_of(problem: Problem, outcome: Outcome, fresh: Outcome, script: Script) -> Bool {
+  match problem {
+    :stopped(stop) => outcome is :stopped(actual) and actual == stop
+    :differs(found) => fresh is :settled(reference)
+      and outcome is :settled(screen)
+      and is_difference(found, reference, screen, script)
+    :breaks(rule, _, shown) => outcome is :settled(screen)
+      and shown == screen
+      and script.claims.has(rule)
+      and not rule.holds(screen)
+  }
+}
+
+spec fn is_difference(found: Difference, fresh: Screen, other: Screen, script: Script) -> Bool {
+  found.fresh == fresh
+    and found.other == other
+    and not look_alike(fresh, other, script.changeable)
+    and names_exactly(found.cells, fresh, other, script.changeable)
+}
+
+spec fn departs(outcome: Outcome, fresh: Outcome, script: Script) -> Bool {
+  fresh is :settled(reference)
+    and outcome is :settled(screen)
+    and not look_alike(reference, screen, script.changeable)
+}
+
 // `runs` begins with the fresh start.
 pub fn findings(runs: [Run], script: Script) -> List<Finding> {
   require not runs.is_empty()
@@ -45,6 +72,30 @@ pub fn findings(runs: [Run], script: Script) -> List<Finding> {
   claim every run in runs {
     if run.outcome is :stopped(stop) {
       result.has(Finding { route: run.route, problem: :stopped(stop) })
+    }
+  }
+
+  // No trouble hides another, and none is made up or blamed on the wrong route.
+  claim every run in runs {
+    if departs(run.outcome, runs[0].outcome, script) {
+      any finding in result {
+        finding.route == run.route and finding.problem is :differs(_)
+      }
+    }
+  }
+
+  claim every run in runs, rule in script.claims {
+    if run.outcome is :settled(screen) and not rule.holds(screen) {
+      any finding in result {
+        finding.route == run.route and finding.problem is :breaks(broken, _, _) and broken == rule
+      }
+    }
+  }
+
+  claim every finding in result {
+    any run in runs {
+      run.route == finding.route
+        and is_problem_of(finding.problem, run.outcome, runs[0].outcome, script)
     }
   }
 
@@ -60,6 +111,12 @@ pub fn findings(runs: [Run], script: Script) -> List<Finding> {
 fn problems(outcome: Outcome, fresh: Outcome, script: Script) -> List<Problem> {
   claim result.is_empty() == is_flawless(outcome, fresh, script)
   claim if outcome is :stopped(stop) { result == [:stopped(stop)] }
+  claim if departs(outcome, fresh, script) {
+    any problem in result { problem is :differs(_) }
+  }
+
+  claim if outcome is :settled(screen) { names_broken_claims(result, screen, script) }
+  claim every problem in result { is_problem_of(problem, outcome, fresh, script) }
 
   match outcome {
     :stopped(stop) => [:stopped(stop)]
@@ -77,19 +134,29 @@ fn problems(outcome: Outcome, fresh: Outcome, script: Script) -> List<Problem> {
 
 fn difference(fresh: Screen, other: Screen, script: Script) -> Difference? {
   claim (result is none) == look_alike(fresh, other, script.changeable)
-  claim if result is some(found) {
-    found.fresh == fresh
-      and found.other == other
-      and names_exactly(found.cells, fresh, other, script.changeable)
-  }
+  claim if result is some(found) { is_difference(found, fresh, other, script) }
 
   cells = differences(fresh, other, script.changeable)
   if cells.is_empty() { return none }
   Difference { fresh, other, cells }
 }
 
+spec fn names_broken_claims(found: [Problem], screen: Screen, script: Script) -> Bool {
+  every rule in script.claims {
+    rule.holds(screen)
+      or any problem in found { problem is :breaks(broken, _, _) and broken == rule }
+  }
+}
+
 fn broken_claims(screen: Screen, script: Script) -> List<Problem> {
   claim result.is_empty() == keeps_claims(screen, script)
+  claim names_broken_claims(result, screen, script)
+  claim every problem in result {
+    problem is :breaks(rule, _, shown)
+      and shown == screen
+      and script.claims.has(rule)
+      and not rule.holds(screen)
+  }
 
   script.claims.filter_map(rule => Problem.breaks(rule, try rule.breach(screen), screen))
 }
