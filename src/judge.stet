@@ -28,7 +28,7 @@ spec fn keeps_claims(screen: Screen, script: Script) -> Bool {
 }
 
 // With no fresh screen to compare with, only the claims can be checked.
-spec fn is_flawless(outcome: Outcome, fresh: Outcome, script: Script) -> Bool {
+pub spec fn is_flawless(outcome: Outcome, fresh: Outcome, script: Script) -> Bool {
   outcome is :settled(screen)
     and keeps_claims(screen, script)
     and if fresh is :settled(reference) {
@@ -178,13 +178,57 @@ fn Problem.verdict(self, is_unrepeatable: Bool) -> Verdict {
   }
 }
 
+spec fn never_settled(stop: Stop) -> Bool {
+  stop.cause is :restless(_) | :changed_late(_) | :blank | :unfinished_frame
+}
+
+spec fn is_failure(problem: Problem) -> Bool {
+  problem is :breaks(..) or (problem is :stopped(stop) and stop.cause is :label_missing(_))
+}
+
 pub fn verdict(found: [Finding]) -> Verdict {
   claim (result == :passed) == found.is_empty()
-  claim (result == :unsettled) == any finding in found {
-    finding.problem is :stopped(stop)
-      and stop.cause is :restless(_) | :changed_late(_) | :blank | :unfinished_frame
-  }
+  claim result
+    == if any each in found { each.problem is :stopped(stop) and never_settled(stop) } {
+      :unsettled
+    } else if any each in found { each.problem is :stopped(stop) and stop.cause is :ended(_) } {
+      :ended
+    } else if any each in found { is_failure(each.problem) } {
+      :failed
+    } else if any each in found { each.route.way.is_fresh and each.problem is :differs(_) } {
+      :varies
+    } else if any each in found { each.problem is :differs(_) } {
+      :failed
+    } else {
+      :passed
+    }
 
   varies = is_unrepeatable(found)
   found.map(finding => finding.problem.verdict(varies)).min_by(each => Int(each)) else :passed
+}
+
+// README.md's table of verdicts, in the order that NOTES.md gives them.
+pub spec fn deserved(runs: [Run], fresh: Outcome, script: Script) -> Verdict {
+  if any run in runs { run.outcome is :stopped(stop) and never_settled(stop) } { return :unsettled }
+  if any run in runs { run.outcome is :stopped(stop) and stop.cause is :ended(_) } { return :ended }
+  if any run in runs {
+    run.outcome is :stopped(stop) and stop.cause is :label_missing(_)
+  } {
+    return :failed
+  }
+
+  if any run in runs {
+    run.outcome is :settled(screen) and not keeps_claims(screen, script)
+  } {
+    return :failed
+  }
+
+  if any run in runs {
+    run.route.way.is_fresh and departs(run.outcome, fresh, script)
+  } {
+    return :varies
+  }
+
+  if any run in runs { departs(run.outcome, fresh, script) } { return :failed }
+  :passed
 }

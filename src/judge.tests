@@ -27,6 +27,12 @@ test "resizing isn't blamed if two fresh starts differ, but a claim still counts
   expect judged(runs, "visible OK") == :failed
 }
 
+test "a difference doesn't hide a missing label, nor a broken claim an ending" {
+  varying = [shows(:fresh, "1"), shows(:fresh_again, "2")]
+  expect judged(varying + [stops(:grow, :label_missing("OK"))]) == :failed
+  expect judged(varying + [stops(:grow, :ended(:killed(9)))], "visible OK") == :ended
+}
+
 test "a claim applies from its size up" {
   runs = [shows(:fresh, "a")]
   expect judged(runs, "from {each("8x2", "1x1")} visible OK") == :failed

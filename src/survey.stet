@@ -2,8 +2,8 @@
 import io
 import tasks
 import ./explain
-import ./judge { Run }
-import ./plan { Plan }
+import ./judge { Run, deserved, is_flawless }
+import ./plan { Plan, Script }
 import ./program { Interrupted }
 import ./report { Report, Tried }
 import ./routes { Route, routes_to }
@@ -27,14 +27,34 @@ pub fn run<E>(
   Report { planned: plan.sizes, tried: Map.of_pairs(results.filter_map(result => result)) }
 }
 
-// The findings are put into words at once, so that a long survey doesn't keep its screens.
 fn try_size<E>(plan: Plan, window: Window, run_route: fn(Route) -> Outcome fails E) -> Tried {
+  // A size is judged on a run of every planned route, and not at all if one was interrupted.
+  claim before assess(runs, script) {
+    script == plan.script
+      and runs.map(run => run.route) == routes_to(window, plan.bounds, plan.script.detours)
+  }
+
+  claim if succeeds { last assess returned tried and tried == result }
+
   routes = routes_to(window, plan.bounds, plan.script.detours)
-  runs = routes.map(route => Run { route, outcome: run_route(route) })
-  found = judge.findings(runs, plan.script)
+  assess(routes.map(route => Run { route, outcome: run_route(route) }), plan.script)
+}
+
+// The findings are put into words at once, so that a long survey doesn't keep its screens.
+fn assess(runs: [Run], script: Script) -> Tried {
+  require not runs.is_empty()
+  spec reference = runs[0].outcome
+  claim result.verdict == deserved(runs, reference, script)
+  claim (result.verdict == :passed)
+    == every run in runs { is_flawless(run.outcome, reference, script) }
+  claim (result.fresh == :passed) == every run in runs {
+    if run.route.way.is_fresh { is_flawless(run.outcome, reference, script) }
+  }
+
+  found = judge.findings(runs, script)
   Tried {
     verdict: judge.verdict(found),
     fresh: judge.verdict(found.filter(finding => finding.route.way.is_fresh)),
-    explanation: explain.findings(found, plan.script.changeable),
+    explanation: explain.findings(found, script.changeable),
   }
 }
