@@ -6,6 +6,7 @@ import ./explain
 import ./plan { Plan }
 import ./program { Program }
 import ./pty { Pty }
+import ./report { Report }
 import ./routes { Route }
 import ./survey
 import ./trial { Outcome }
@@ -46,7 +47,25 @@ fn show_screen(plan: Plan, window: Window) -> u8 {
   if outcome is :settled(_) { 0 } else { 1 }
 }
 
+spec fn has_passed_all(report: Report, sizes: [Window]) -> Bool {
+  every window in sizes { report.has_passed(window) }
+}
+
 fn test_sizes(plan: Plan, only: [Window], jobs: Jobs) -> u8 {
+  claim if succeeds {
+    if only.all(window => plan.sizes.has(window)) {
+      last survey.run returned report
+        and result
+          == if has_passed_all(report, if only.is_empty() { plan.sizes } else { only }) {
+            0
+          } else {
+            1
+          }
+    } else {
+      result == 2 and survey.run never called
+    }
+  }
+
   if only.first_where(window => not plan.sizes.has(window)) is some(stranger) {
     return complain("{stranger} isn't one of the plan's sizes")
   }
@@ -55,12 +74,14 @@ fn test_sizes(plan: Plan, only: [Window], jobs: Jobs) -> u8 {
   shows_progress = Terminal.is_terminal(:error)
   report = survey.run(plan, sizes, jobs, shows_progress, route => run_route(plan, route))
   as_cleanup(() => io.write_stdout(report.text()))
-  if sizes.all(window => report.has_passed(window)) { 0 } else { 1 }
+  report.exit_code(sizes)
 }
 
 fn complain(message: Str) -> u8 { io.report(2, "everysize: {system.unquoted_line(message)}") }
 
 fn run(options: Options) -> u8 {
+  claim if result == 0 and options.show is none { test_sizes returned 0 }
+
   {
     plan = plan.parse(io.read_text(options.plan.path()))
     if options.show is some(window) {
@@ -82,6 +103,8 @@ fn run(options: Options) -> u8 {
 }
 
 fn main() -> u8 {
+  claim every run(_) returned code { result == code }
+
   options = cli.read<Options>("everysize") catch e { return cli.report(e) }
   (exit_code, received) = sockets.until_signal([:int, :term, :hup], 5s, () => run(options))
   if received is some(signal) { Signals.exit_with_signal(signal) }

@@ -12,8 +12,14 @@ pub data Report { planned: List<Window>, tried: Map<Window, Tried> }
 // A map with more widths than this is printed in parts, so that its lines don't wrap.
 const widths_per_part = 8
 
-pub fn Report.has_passed(self, window: Window) -> Bool {
-  @tried.get(window) is some(tried) and tried.verdict == :passed
+pub spec fn Report.has_passed(self, window: Window) -> Bool {
+  @tried.has(window) and @tried[window].verdict == :passed
+}
+
+pub fn Report.exit_code(self, asked: [Window]) -> u8 {
+  claim result == if every window in asked { @has_passed(window) } { 0 } else { 1 }
+
+  if asked.all(window => @tried.get(window)?.verdict == :passed) { 0 } else { 1 }
 }
 
 // The map comes last, where it's still in view after a long list of differences.
@@ -38,12 +44,15 @@ pub fn Report.text(self) -> Text {
 fn Report.mark(self, window: Window) -> Str {
   claim (result == "pass") == @has_passed(window)
   claim (result == "-") == not @tried.has(window)
+  claim if @tried.has(window) { result == @tried[window].verdict.word }
 
   @tried.get(window)?.verdict.word else "-"
 }
 
 fn Report.fresh_mark(self, window: Window) -> Str {
+  claim (result == "pass") == (@tried.has(window) and @tried[window].fresh == :passed)
   claim (result == "-") == not @tried.has(window)
+  claim if @tried.has(window) { result == @tried[window].fresh.word }
 
   @tried.get(window)?.fresh.word else "-"
 }

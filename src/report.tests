@@ -55,3 +55,51 @@ test "the printed map says pass under just the widths that passed" (verdicts: [V
     expect width == "{at + 1}" and (marks[at] == "pass") == (verdicts[at] == :passed)
   }
 }
+
+// Reads printed maps as a person would, and returns the word at each width and height.
+fn read_map(text: Str) -> Map<Text, Text> {
+  var marks = Map<Text, Text>(), widths = List<Text>()
+  for line in text.lines() {
+    words: List<Text> = line.words().map(word => "{word}")
+    if line.starts_with("rows") {
+      widths = copy words[3..]
+    } else if line.starts_with(" ") {
+      expect words.size == widths.size + 1
+      for at, width in widths { marks["{width}x{words[0]}"] = words[at + 1] }
+    }
+  }
+
+  marks
+}
+
+// The first verdict is on every route, and the second on the fresh starts.
+type Entry = unplanned | untried | tried(Verdict, Verdict)
+
+test "both printed maps have each size's own verdict, or else a dash" (entries: [[Entry; 10]; 3]) {
+  // The first size's verdicts bring out the second map.
+  var report = Report { planned: [size("99x9")], tried: Map() }
+  report.tried[size("99x9")] = Tried { verdict: :ended, fresh: :failed, explanation: "" }
+  var expected = Map.of_pairs<Text, (Text, Text)>([("99x9", ("FAIL", "ENDED"))])
+  for row, line in entries {
+    for column, entry in line {
+      window = size("{column + 1}x{row + 1}")
+      if entry is not :unplanned { report.planned.push(window) }
+      if entry is :tried(verdict, fresh) {
+        report.tried[window] = Tried { verdict, fresh, explanation: "" }
+        expected[window.text()] = (fresh.word, verdict.word)
+      }
+    }
+  }
+
+  (upper, lower) = report.text().cut_text("With resizing:\n")
+  fresh_map = read_map(upper)
+  final_map = read_map(lower else "")
+  expect report.planned.all(window => final_map.has(window.text()))
+  expect fresh_map.keys() == final_map.keys()
+  for window, mark in final_map {
+    expect (fresh_map[window], mark) == (expected.get(window) else ("-", "-"))
+  }
+
+  passes = final_map.count((_, mark) => mark == "pass")
+  expect report.summary().starts_with("{report.planned.size} sizes: {passes} passed")
+}

@@ -18,6 +18,15 @@ pub fn run<E>(
   shows_progress: Bool,
   run_route: concurrent fn(Route) -> Outcome fails E | Interrupted,
 ) -> Report {
+  claim if succeeds { result.planned == plan.sizes }
+
+  // A size is only in the report if it was tried to the end, and then with its own verdict.
+  claim if succeeds {
+    every window, recorded in result.tried {
+      any try_size(_, size, _) returned tried { size == window and tried == recorded }
+    }
+  }
+
   results = tasks.map(sizes, max_tasks: jobs, window => {
     tried = try_size(plan, window, run_route) catch Interrupted(_) { return none }
     if shows_progress { io.print_error("{window} {tried.verdict.word}") }
