@@ -24,6 +24,7 @@
 - Keys are sent before any resizing, at the route's first size. Each waits for a settled screen, unless it follows a `wait` line.
 - The 1.2 seconds of a fresh start's watch count from the last change, key or `wait` label. The screen that's judged is the one from before the watch.
 - If a synchronized update has changed cells and is still open when the watch is up, it gets `timeout` to end. If it doesn't, the size is UNSETTLED.
+- If a synchronized update is open on a still screen when a wait times out, it gets `timeout` from its own start to end. So a wait can take up to twice `timeout`.
 - If the first fresh start gave no screen, no route is compared with it, but claims are still checked on the others.
 - Trouble on the way to a size counts against that size. If that hides which sizes are at fault, the report also maps the fresh starts alone.
 - Cells are compared by character, colors and attributes, but a space's text color doesn't count unless it can be seen.

@@ -8,10 +8,11 @@ pub data Cue { at: Duration, heard: Heard }
 
 pub fn prints(at: Duration, text: Str) -> Cue { Cue { at, heard: :output(copy text.bytes) } }
 
-pub type Playback { cues: List<Cue>, start: MonotonicTime }
+pub type Playback { cues: List<Cue>, start: MonotonicTime, is_busy: Bool }
 
-pub fn Playback.new(cues: [Cue]) -> Playback {
-  Playback { cues: cues.sorted_by(cue => cue.at), start: Clock.monotonic() }
+// One that's busy never sleeps, as far as Linux can tell.
+pub fn Playback.new(cues: [Cue], is_busy: Bool = false) -> Playback {
+  Playback { cues: cues.sorted_by(cue => cue.at), start: Clock.monotonic(), is_busy }
 }
 
 pub Playback is Program {
@@ -25,5 +26,5 @@ pub Playback is Program {
 
   fn resize(self, _window: Window) {}
 
-  fn is_working(self) -> Program.is_working { :ok(false) }
+  fn is_working(self) -> Program.is_working { :ok(@is_busy) }
 }

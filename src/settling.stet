@@ -36,14 +36,16 @@ pub fn Watch.is_still(self, quiet: Duration, now: Duration) -> Bool { now - @cha
 
 // What's known about a program, apart from its screen.
 pub data Activity {
-  is_drawing: Bool,  // It's partway through a frame, so the last screen that was seen is stale.
+  // It's partway through a frame, so the last screen that was seen is stale.
+  drawing_since: Duration?,
   is_working: Bool,  // It's using the processor or the disk, so it may be about to draw.
 }
 
 pub type Progress = waiting | settled | never_settled
 
 // A program that's working gets until the timeout to draw. A still screen is judged then, since
-// some programs poll for keys without ever sleeping.
+// some programs poll for keys without ever sleeping. One that animates a changeable region may be
+// partway through a frame at just that moment, so a frame gets its own timeout to end.
 pub fn Watch.progress(
   self,
   activity: Activity,
@@ -51,17 +53,23 @@ pub fn Watch.progress(
   timeout: Duration,
   now: Duration,
 ) -> Progress {
-  claim if result == :settled { now - @changed_at >= quiet and not activity.is_drawing }
+  spec is_quiet = now - @changed_at >= quiet
+  spec is_drawing = activity.drawing_since is not none
+  claim if result == :settled { is_quiet and not is_drawing }
   claim if result == :settled and activity.is_working { now >= timeout }
-  claim if result == :never_settled {
-    now >= timeout and (now - @changed_at < quiet or activity.is_drawing)
+  claim if result == :never_settled { now >= timeout and (not is_quiet or is_drawing) }
+  claim if now >= timeout and not (is_quiet and is_drawing) { result != :waiting }
+  claim if is_quiet and activity.drawing_since is some(since) {
+    (result == :waiting) == (now < timeout or (now < since + timeout and now < timeout + timeout))
   }
 
-  claim if now >= timeout { result != :waiting }
+  claim if now >= timeout and now >= timeout + timeout { result != :waiting }
 
   is_late = now >= timeout
-  if activity.is_drawing or not @is_still(quiet, now) {
+  if not @is_still(quiet, now) {
     if is_late { :never_settled } else { :waiting }
+  } else if activity.drawing_since is some(since) {
+    if is_late and now >= min(since, timeout) + timeout { :never_settled } else { :waiting }
   } else if activity.is_working and not is_late {
     :waiting
   } else {

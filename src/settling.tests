@@ -1,7 +1,7 @@
 import ./helpers { draw }
 import ./regions { Band }
 
-const resting = Activity { is_drawing: false, is_working: false }
+const resting = Activity { drawing_since: none, is_working: false }
 
 fn Watch.at(self, now: Duration, activity: Activity = resting) -> Progress {
   @progress(activity, 200ms, 5s, now)
@@ -31,8 +31,16 @@ test "a screen that still moves at the timeout never settled" {
 
 test "half a frame is never judged, and a working program is judged last" {
   watch = Watch(draw("8x2", "a"))
-  drawing = Activity { ..resting, is_drawing: true }
+  drawing = Activity { ..resting, drawing_since: 0s }
   working = Activity { ..resting, is_working: true }
   expect watch.at(1s, drawing) == :waiting and watch.at(5s, drawing) == :never_settled
   expect watch.at(1s, working) == :waiting and watch.at(5s, working) == :settled
+}
+
+test "a frame that's open at the timeout gets its own time to end, unless the screen is moving" {
+  var watch = Watch(draw("8x2", "a"))
+  drawing = Activity { ..resting, drawing_since: 4900ms }
+  expect watch.at(9899ms, drawing) == :waiting and watch.at(9900ms, drawing) == :never_settled
+  watch.see(draw("8x2", "b"), [], 4850ms)
+  expect watch.at(5s, drawing) == :never_settled
 }

@@ -65,10 +65,10 @@ test "a map of the fresh starts shows which sizes the trouble comes from" {
 }
 
 // Tries a recording at 8x2, by way of 6x2.
-fn try_recording(cues: [Cue], lines: Str) -> Tried {
-  parsed = plan.parse("run app\nsizes 6x2 8x2\n{lines}")
+fn try_recording(cues: [Cue], settings: Settings, lines: Str = "") -> Tried {
+  parsed = plan.parse("run app\nsizes 6x2 8x2\n{settings.lines()}\n{lines}")
   try_size(parsed, parsed.bounds.largest, route => {
-    with Program = Playback(cues) { trial.run(parsed.script, route) }
+    with Program = Playback(cues, settings.is_busy) { trial.run(parsed.script, route) }
   })
 }
 
@@ -87,20 +87,20 @@ table Request   | line: Str {
   broken_claim  | "visible Help"
 }
 
-data Settings { request: Request, quiet: Quiet, slack: Timeout }
+data Settings { request: Request, quiet: Quiet, slack: Timeout, is_busy: Bool }
 
 fn Settings.lines(self) -> Text {
   "{@request.line}\nquiet {50 * @quiet}ms\ntimeout {50 * (@quiet + @slack)}ms"
 }
 
-type Motion = blinking | ticking | coloring | synchronized
+type Motion = blinking | ticking | coloring | synchronized | slowly_synchronized
 
 // Shows "App", and then changes a cell of the second row after each pause, for as long as any
 // plan here can wait.
 fn moving(motion: Motion, pauses: (Pause, Pause, Pause)) -> List<Cue> {
-  var cues: List<Cue> = [prints(0s, "\u{1b}[?1049hApp")], at = 0s
+  var cues: List<Cue> = [prints(0s, "\u{1b}[?1049hApp")], at = 0s, tick = 0
   while at < 15s {
-    tick = cues.size
+    tick += 1
     at += 50ms * [pauses.0, pauses.1, pauses.2][tick % 3]
     cues.push(
       prints(
@@ -110,9 +110,12 @@ fn moving(motion: Motion, pauses: (Pause, Pause, Pause)) -> List<Cue> {
           :ticking => "{tick % 10}"
           :coloring => "\u{1b}[4{tick % 2}m \u{1b}[m"
           :synchronized => "\u{1b}[?2026h{tick % 10}\u{1b}[?2026l"
+          :slowly_synchronized => "\u{1b}[?2026h{tick % 10}"
         },
       )
     )
+
+    if motion == :slowly_synchronized { cues.push(prints(at + 30ms, "\u{1b}[?2026l")) }
   }
 
   cues
@@ -123,7 +126,7 @@ test "a screen that never pauses for over a second is unsettled, whatever the pl
   pauses: (Pause, Pause, Pause),
   settings: Settings,
 ) {
-  expect try_recording(moving(motion, pauses), settings.lines()).verdict == :unsettled
+  expect try_recording(moving(motion, pauses), settings).verdict == :unsettled
 }
 
 test "a screen that only moves in a changeable region is judged like a still one" (
@@ -131,10 +134,10 @@ test "a screen that only moves in a changeable region is judged like a still one
   pauses: (Pause, Pause, Pause),
   settings: Settings,
 ) {
-  lines = "{settings.lines()}\nchangeable rows 2 columns 3"
+  lines = "changeable rows 2 columns 3"
   cues = moving(motion, pauses)
-  tried = try_recording(cues, lines)
-  expect tried == try_recording(cues[..1], lines)
+  tried = try_recording(cues, settings, lines)
+  expect tried == try_recording(cues[..1], settings, lines)
   expect tried.verdict
     == if settings.request is :absent_label | :broken_claim { :failed } else { :passed }
 }

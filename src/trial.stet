@@ -137,6 +137,7 @@ fn Trial.wait_for(edit self, goal: Goal) -> Screen {
   script = @script
   var watch = Watch(Screen.of(@pane)), is_stale = false
   var lack = unmet(goal, watch.screen, script)
+  var whole_at = 0s  // This is when the screen was last seen with no update open.
   start = Clock.monotonic()
   @frame_start = none
   loop {
@@ -153,7 +154,9 @@ fn Trial.wait_for(edit self, goal: Goal) -> Screen {
 
     if goal is :label(_) and lack is none { return watch.screen }
 
-    activity = Activity { is_drawing: @pane.is_updating(), is_working }
+    if not @pane.is_updating() { whole_at = now }
+    drawing_since = if @pane.is_updating() { some(whole_at) } else { none }
+    activity = Activity { drawing_since, is_working }
     match watch.progress(activity, script.quiet, script.timeout, now) {
       :waiting => {}
       :never_settled if watch.is_still(script.quiet, now) => fail @stop(:unfinished_frame)

@@ -147,3 +147,12 @@ test "blinking can't hide in updates that follow each other with no gap" {
 
   expect played(blinks).0 == "unfinished_frame after starting at 8x1"
 }
+
+test "an update of a changeable cell that's open at the timeout is waited for" {
+  lines = "wait Help\ntimeout 1s\nchangeable columns 4"
+  opening = prints(980ms, "{begin_update}1")
+  expect played([opening, prints(1010ms, end_update)], lines).0
+    == "label_missing(\"Help\") after starting at 8x1"
+  (shown, took) = played([opening], lines)
+  expect shown == "unfinished_frame after starting at 8x1" and took < 2s
+}

@@ -22,3 +22,17 @@ check() {
 
 check '' 1 '6 sizes: 0 passed, 6 never settled.'
 check 'changeable rows 1 columns 9' 0 '6 sizes: 6 passed.'
+
+# It never sleeps, so it's judged at the timeout, when it's often partway through an update.
+cat > app.sh <<'APP'
+printf '\033[?1049hSearch:'
+spin() { n=0; while [ $n -lt "$1" ]; do n=$((n + 1)); done; }
+while :; do
+  for mark in _ ' '; do
+    printf '\033[?2026h\033[1;9H%s' "$mark"; spin 20000
+    printf '\033[?2026l'; spin 20000
+  done
+done
+APP
+printf 'run sh app.sh\nsizes 40x10 60x10\ntimeout 2s\nchangeable rows 1 columns 9\n' > plan
+"$PROGRAM" plan --only 40x10 > out || { cat out; exit 1; }
