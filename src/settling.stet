@@ -1,5 +1,5 @@
 // Decides when a screen has settled. Times count from the start, key or resize that came last.
-import ./compare { Stretch, differences, differs_at }
+import ./compare { Stretch, differences, look_alike, names_exactly }
 import ./regions { Region }
 import ./screen { Screen }
 
@@ -16,12 +16,11 @@ pub fn Watch.new(take screen: Screen) -> Watch { Watch { screen } }
 pub fn Watch.see(edit self, take screen: Screen, changeable: [Region], now: Duration) {
   require screen.window == @screen.window
   claim @screen == old screen
-  claim every row: Int, column: Int {
-    if differs_at(old @screen, @screen, changeable, row, column) { @changed_at == now }
+  claim if look_alike(old @screen, @screen, changeable) {
+    @changed_at == old @changed_at and @last_change == old @last_change
+  } else {
+    @changed_at == now and names_exactly(@last_change, old @screen, @screen, changeable)
   }
-
-  claim @changed_at == old @changed_at
-    or any row: Int, column: Int { differs_at(old @screen, @screen, changeable, row, column) }
 
   changed = differences(@screen, screen, changeable)
   if not changed.is_empty() {
@@ -55,8 +54,8 @@ pub fn Watch.progress(
 ) -> Progress {
   spec is_quiet = now - @changed_at >= quiet
   spec is_drawing = activity.drawing_since is not none
-  claim if result == :settled { is_quiet and not is_drawing }
-  claim if result == :settled and activity.is_working { now >= timeout }
+  claim (result == :settled)
+    == (is_quiet and not is_drawing and (not activity.is_working or now >= timeout))
   claim if result == :never_settled { now >= timeout and (not is_quiet or is_drawing) }
   claim if now >= timeout and not (is_quiet and is_drawing) { result != :waiting }
   claim if is_quiet and activity.drawing_since is some(since) {

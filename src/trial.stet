@@ -134,6 +134,21 @@ fn Trial.pass_time(edit self, length: Duration) {
 
 // Fails with a Stop if the goal isn't met by the plan's timeout.
 fn Trial.wait_for(edit self, goal: Goal) -> Screen {
+  // The rule for settling gets the plan's own times and regions.
+  claim before Watch.progress(_, _, quiet, timeout, _) {
+    quiet == (old @script).quiet and timeout == (old @script).timeout
+  }
+
+  claim before Watch.see(_, _, changeable, _) { changeable == (old @script).changeable }
+  claim if succeeds and goal is :label(label) { labels.is_shown(result, label) }
+  claim if succeeds and goal is not :label(_) {
+    last Watch.progress(watch, _, _, _, _) returned :settled and result == watch.screen
+  }
+
+  claim if succeeds and goal is not :label(_) {
+    not @pane.is_updating() and result == Screen.of(@pane)
+  }
+
   script = @script
   var watch = Watch(Screen.of(@pane)), is_stale = false
   var lack = unmet(goal, watch.screen, script)
@@ -141,6 +156,10 @@ fn Trial.wait_for(edit self, goal: Goal) -> Screen {
   start = Clock.monotonic()
   @frame_start = none
   loop {
+    // No finished frame goes by unseen.
+    invariant if is_stale { @pane.is_updating() } else { watch.screen == Screen.of(@pane) }
+    invariant if goal is :label(label) { (lack is none) == labels.is_shown(watch.screen, label) }
+
     // The time and the program's state are read before its output. So whatever it had drawn by
     // then is seen, however long other trials keep this one waiting.
     now = Clock.monotonic() - start
@@ -198,6 +217,8 @@ fn Trial.keep_watching(edit self) {
 
 // Returns what the screen lacks, apart from being still.
 fn unmet(goal: Goal, screen: Screen, script: Script) -> Cause? {
+  claim if goal is :label(label) { (result is none) == labels.is_shown(screen, label) }
+
   match goal {
     :stillness => none
     :label(label) => if labels.find(screen, label).is_empty() {
@@ -215,6 +236,9 @@ fn unmet(goal: Goal, screen: Screen, script: Script) -> Cause? {
 
 // Reads output up to the next pause, and returns false if there wasn't any.
 fn Trial.read_frame(edit self) -> Bool {
+  claim if succeeds { result or identical(@pane, old @pane) }
+  claim identical(@script, old @script)
+
   if not @listen() { return false }
   while @frame_start is some(start) and Clock.monotonic() - start < longest_frame { _ = @listen() }
   true
