@@ -3,6 +3,7 @@ import ./judge { Verdict }
 import ./program { Program }
 import ./plan
 import ./playback { Cue, Playback, prints }
+import ./routes { Way }
 import ./trial
 
 fn survey_of(flaw: Flaw, jobs: Int = 1, lines: Str = "") -> Report {
@@ -140,4 +141,23 @@ test "a screen that only moves in a changeable region is judged like a still one
   expect tried == try_recording(cues[..1], settings, lines)
   expect tried.verdict
     == if settings.request is :absent_label | :broken_claim { :failed } else { :passed }
+}
+
+test "the watch adds at most 1.2 seconds, and changes no outcome, if only a changeable cell moves" (
+  motion: Motion,
+  pauses: (Pause, Pause, Pause),
+  settings: Settings,
+) {
+  parsed = plan.parse("run app\nsizes 6x2 8x2\n{settings.lines()}\nchangeable rows 2 columns 3")
+  [(watched, longer), (unwatched, shorter)] = [Way.fresh, :fresh_again].map(way => {
+    start = Clock.monotonic()
+    outcome = with Program = Playback(moving(motion, pauses), settings.is_busy) {
+      trial.run(parsed.script, Route { way, windows: [parsed.bounds.largest] })
+    }
+
+    (outcome, Clock.monotonic() - start)
+  }) else panic("there are two ways")
+
+  expect watched == unwatched
+  expect longer - shorter <= 1200ms
 }

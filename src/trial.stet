@@ -1,13 +1,14 @@
 // Takes one running program through the plan's keys and one route, and waits for its screen.
 import tasks
 import extra/tui
-import ./compare { Stretch, differences }
+import ./compare { Stretch, differences, look_alike }
 import ./labels
 import ./plan { Script }
 import ./program { Ending, Interrupted, Program }
 import ./routes { Route }
 import ./screen { Screen }
 import ./settling { Activity, Watch }
+import ./vigil { Vigil }
 import ./window { Window }
 
 pub type Outcome = settled(Screen) | stopped(Stop)
@@ -32,9 +33,6 @@ const longest_frame = 30ms
 // This is about how often a window reports its size while its corner is dragged.
 const rapid_gap = 10ms
 
-// A screen that blinks or ticks at least once a second is never still for this long.
-const lasting_stillness = 1200ms
-
 // A program that ends this soon after a change was only leaving its screen or printing its last
 // words, so it's the ending that's reported.
 const exit_gap = 100ms
@@ -55,6 +53,23 @@ type Trial {
 
 // The program has to have just started, in the route's first window.
 pub fn run(script: Script, route: Route) -> Outcome {
+  // The first fresh start can't pass or fail without being watched, and no other run is watched.
+  claim if succeeds and route.way == :fresh {
+    if result is :settled(_) | :stopped(Stop { cause: :label_missing(_), .. }) {
+      Trial.keep_watching returned _
+    }
+  }
+
+  claim Trial.keep_watching.calls.size <= if route.way == :fresh { 1 } else { 0 }
+
+  // Unless the watch finds something, the outcome is just what it would be without it.
+  claim if succeeds and Trial.keep_watching never failed {
+    match result {
+      :settled(screen) => last Trial.follow returned reached and reached == screen
+      :stopped(_) => Trial.follow failed _
+    }
+  }
+
   start = route.windows[0]
 
   // With no scrollback, a window that grows has nothing to bring back from above.
@@ -191,23 +206,47 @@ fn Trial.wait_for(edit self, goal: Goal) -> Screen {
 
 // Fails with a Stop if a screen that has just seemed settled changes before its stillness lasts.
 fn Trial.keep_watching(edit self) {
-  var now = Clock.monotonic()
-  end = now + (lasting_stillness - @still_for)
-  settled = Screen.of(@pane)
+  spec regions = (old @script).changeable
 
-  // A synchronized update that has touched the screen may yet put it back, so only its end tells.
-  var is_in_doubt = false
-  while now < end or is_in_doubt {
-    if now >= end + @script.timeout { fail @stop(:unfinished_frame) }
-    now = Clock.monotonic()  // As in a wait, the time is read before the output.
+  // It never reads on past a finished frame that differs, and never ends well on one.
+  claim before Trial.read_frame(trial) {
+    trial.pane.is_updating() or look_alike(Screen.of(old @pane), Screen.of(trial.pane), regions)
+  }
+
+  claim if succeeds { look_alike(Screen.of(old @pane), Screen.of(@pane), regions) }
+  claim never fails Stop { cause: :label_missing(_), .. }
+
+  // It goes on for as long as the vigil says, and no longer.
+  claim if succeeds { last Vigil.standing returned :lasted }
+  claim before Trial.read_frame(_) { last Vigil.standing returned :watching }
+  claim if succeeds and old @still_for < 1200ms {
+    any Clock.monotonic returned start {
+      any Clock.monotonic returned end { old @still_for + (end - start) >= 1200ms }
+    }
+  }
+
+  start = Clock.monotonic()
+  var vigil = Vigil(Screen.of(@pane)), still_for = @still_for
+  loop {
+    invariant vigil.settled == Screen.of(old @pane)
+    invariant if vigil.is_in_doubt {
+      @pane.is_updating()
+    } else {
+      look_alike(vigil.settled, Screen.of(@pane), regions)
+    }
+
+    match vigil.standing(still_for, @script.timeout) {
+      :watching => {}
+      :lasted => return
+      :unfinished_frame => fail @stop(:unfinished_frame)
+    }
+
+    // As in a wait, the time is read before the output.
+    still_for = @still_for + (Clock.monotonic() - start)
     if not @read_frame() { continue }
 
-    cells = differences(settled, Screen.of(@pane), @script.changeable)
-    if @pane.is_updating() {
-      if not cells.is_empty() { is_in_doubt = true }
-    } else if cells.is_empty() {
-      is_in_doubt = false
-    } else {
+    cells = vigil.see(Screen.of(@pane), @pane.is_updating(), @script.changeable)
+    if not cells.is_empty() {
       changed = @stop(:changed_late(cells))
       @pass_time(exit_gap)
       fail changed
