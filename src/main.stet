@@ -27,6 +27,9 @@ Options is cli.Cli {
 }
 
 fn run_route(plan: Plan, route: Route) -> Outcome {
+  claim before Pty.start(command, window) { command == plan.command and window == route.windows[0] }
+  claim after Pty.start returned _ { Pty.close called }
+
   var terminal = Pty.start(plan.command, route.windows[0])
   outcome = with Program = edit terminal { trial.run(plan.script, route) } catch e {
     terminal.close()

@@ -92,6 +92,19 @@ fn Outcome.seemed_settled(self) -> Bool {
 }
 
 fn Trial.follow(edit self, route: Route) -> Screen {
+  claim if succeeds {
+    Program.resize.calls.map(call => call.args.window) == route.windows[1..]
+  }
+
+  // The screen that's judged comes from a wait for it to settle, after the last resize.
+  claim if succeeds {
+    after Program.resize returned _ { Trial.wait_for returned _ }
+  }
+
+  claim if succeeds {
+    last Trial.wait_for(_, goal) returned screen and goal is not :label(_) and screen == result
+  }
+
   var screen = @reach_screen()
   for at, window in route.windows[1..] {
     @resize(window)
@@ -108,6 +121,11 @@ fn Trial.follow(edit self, route: Route) -> Screen {
 // Each key goes to a settled screen, unless the plan has just waited for a label. That's how a
 // plan gets past a screen that's animated.
 fn Trial.reach_screen(edit self) -> Screen {
+  claim Program.resize never called
+  claim if succeeds {
+    last Trial.wait_for(_, goal) returned screen and goal == :content and screen == result
+  }
+
   script = @script
   for at, step in script.steps {
     if step is not :wait_for(_) {
