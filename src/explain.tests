@@ -89,3 +89,76 @@ test "a region's edge through a wide character doesn't shift the row" {
   screen = draw("10x3", "日本x")
   expect picture(screen, 1, [], [Region { columns: Band { first: 2, last: 3 } }]) == "日░░x     "
 }
+
+// Returns the row and the column of each cell that an explanation names, in its order.
+fn named_cells(text: Str) -> List<(Int, Int)> {
+  var cells = List<(Int, Int)>()
+  for line in text.lines().filter(line => line.starts_with("    row ")) {
+    numbers = line.replace(",", "").words().map(word => "{word}")
+    row = numbers[1].to_int() else panic("no row in: {line}")
+    for span in numbers[3..] {
+      (low, high) = span.cut('-')
+      first = low.to_int() else panic("no column in: {line}")
+      last = (high else low).to_int() else panic("no column in: {line}")
+      for column in first..=last { cells.push((row, column)) }
+    }
+  }
+
+  cells
+}
+
+// Each of these looks different from the others.
+table Look | output: Str {
+  blank    | " "
+  letter   | "a"
+  other    | "b"
+  accented | "a\u{301}"
+  bold     | "\u{1b}[1ma\u{1b}[m"
+  red      | "\u{1b}[31ma\u{1b}[m"
+  shaded   | "\u{1b}[44m \u{1b}[m"
+}
+
+type Grid = [[Look; 10]; 3]
+type Margin = Int where 1 <= it <= 11
+
+fn output_of(grid: Grid) -> Text {
+  grid.map(line => line.map(look => look.output).join("")).join("\n")
+}
+
+test "the printed rows, columns and pointers are those of the cells that were drawn differently" (
+  fresh: Grid,
+  resized: Grid,
+  margin: Margin,
+) {
+  var expected = List<(Int, Int)>()
+  for row in 1..=3 {
+    for column in 1..=10 {
+      is_marked = row >= 2 and column > 10 - margin
+      if fresh[row - 1][column - 1] != resized[row - 1][column - 1] and not is_marked {
+        expected.push((row, column))
+      }
+    }
+  }
+
+  runs = [shows(:fresh, output_of(fresh)), shows(:grow, output_of(resized))]
+  text = explained(runs, "changeable rows 2..3 columns -{margin}..-1")
+  expect named_cells(text) == expected
+  expect expected.is_empty() or text.contains(" in {expected.size} cell")
+
+  var pointed = List<Int>()
+  for line in text.lines() {
+    for at, byte in line.bytes {
+      if byte == '^' { pointed.push(at - 12) }  // A row is drawn after 13 columns of label.
+    }
+  }
+
+  expect pointed == expected.map(cell => cell.1)
+}
+
+test "a blank screen and an open update are put into words" {
+  screen = draw("10x3", "half")
+  expect stop(Stop { cause: :unfinished_frame, after: "starting", screen }, [])
+    == "    a synchronized update never ended after starting\n          1 |half      |\n"
+  expect stop(Stop { cause: :blank, after: "starting", screen: draw("10x3", "") }, [])
+    == "    the screen stayed blank, outside any changeable regions, after starting\n"
+}

@@ -77,3 +77,14 @@ test "a resize that cuts through a character leaves whole cells" (
     expect Screen.of(pane).lines.all(line => line.size == columns and not line[0].is_right_half)
   }
 }
+
+test "each named color is its own number, and no other" {
+  (named, number) = (each(0..8), each(0..8))
+  layer = each(3, 4)
+  expect (draw("2x1", "\u{1b}[{layer}{named}ma") == draw("2x1", "\u{1b}[{layer}8;5;{number}ma"))
+    == (named == number)
+}
+
+test "every attribute of a character is compared" {
+  expect draw("2x1", "\u{1b}[{each(1, 2, 3, 4, 7, 9, 31, 41)}ma") != draw("2x1", "a")
+}
