@@ -156,3 +156,10 @@ test "an update of a changeable cell that's open at the timeout is waited for" {
   (shown, took) = played([opening], lines)
   expect shown == "unfinished_frame after starting at 8x1" and took < 2s
 }
+
+test "a program's query is answered" {
+  with Program = Playback([prints(0s, "App\u{1b}[6n")]) {
+    _ = run(Script {}, Route { way: :preview, windows: [size("8x1")] })
+    expect Program.send.calls.map(call => call.args.input.utf8_lossy()) == ["\u{1b}[1;4R"]
+  }
+}
