@@ -8,21 +8,43 @@ pub data Cue { at: Duration, heard: Heard }
 
 pub fn prints(at: Duration, text: Str) -> Cue { Cue { at, heard: :output(copy text.bytes) } }
 
-pub type Playback { cues: List<Cue>, start: MonotonicTime, is_busy: Bool }
+// The tester is kept from running for a while, just before or just after it looks for output.
+pub data Stall { at: Duration, length: Duration, is_before_looking: Bool }
+
+// `inputs` has what was sent to the program, and when.
+pub type Playback {
+  cues: List<Cue>,
+  start: MonotonicTime,
+  is_busy: Bool,
+  stall: Stall?,
+  pub readonly inputs: List<(Text, Duration)> = [],
+}
 
 // One that's busy never sleeps, as far as Linux can tell.
-pub fn Playback.new(cues: [Cue], is_busy: Bool = false) -> Playback {
-  Playback { cues: cues.sorted_by(cue => cue.at), start: Clock.monotonic(), is_busy }
+pub fn Playback.new(cues: [Cue], is_busy: Bool = false, stall: Stall? = none) -> Playback {
+  Playback { cues: cues.sorted_by(cue => cue.at), start: Clock.monotonic(), is_busy, stall }
+}
+
+fn Playback.stall_if_due(edit self, is_before_looking: Bool) {
+  stall = @stall else return
+  if stall.is_before_looking == is_before_looking and Clock.monotonic() - @start >= stall.at {
+    _ = tasks.sleep(stall.length)
+    @stall = none
+  }
 }
 
 pub Playback is Program {
   fn listen(edit self, patience: Duration) -> Program.listen {
+    @stall_if_due(is_before_looking: true)
     wait = if @cues.first() is some(cue) { @start + cue.at - Clock.monotonic() } else { forever }
     if tasks.sleep(wait.clamp(0s, patience)) is not :woke { return :ok(:interrupted) }
+    @stall_if_due(is_before_looking: false)
     :ok(if wait <= patience { @cues.remove(0).heard } else { Heard.silence })
   }
 
-  fn send(self, _input: [u8]) {}
+  fn send(edit self, input: [u8]) {
+    @inputs.push((input.utf8_lossy(), Clock.monotonic() - @start))
+  }
 
   fn resize(self, _window: Window) {}
 

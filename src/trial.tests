@@ -1,8 +1,10 @@
+import tasks
 import ./screen { text_of }
 import ./fake_app { FakeApp, Flaw }
 import ./helpers { size }
 import ./plan
-import ./playback { Cue, Playback, prints }
+import ./playback { Cue, Playback, Stall, prints }
+import ./program { Interrupted }
 import ./routes { Way }
 
 // Returns the screen's rows, or why there's none to judge.
@@ -70,10 +72,15 @@ test "no flaw keeps a wait going past its timeout" (flaw: Flaw) {
 }
 
 // Plays "App" and then `cues`. Returns the summary, and how long the run took.
-fn played(cues: [Cue], lines: Str = "", way: Way = :fresh) -> (Text, Duration) {
+fn played(
+  cues: [Cue],
+  lines: Str = "",
+  way: Way = :fresh,
+  stall: Stall? = none,
+) -> (Text, Duration) {
   script = plan.parse("run app\nsizes 1x1 2x2\n{lines}").script
   start = Clock.monotonic()
-  result = with Program = Playback([prints(0s, "App")] + cues) {
+  result = with Program = Playback([prints(0s, "App")] + cues, stall: stall) {
     run(script, Route { way, windows: [size("8x1")] })
   }
 
@@ -162,4 +169,59 @@ test "a program's query is answered" {
     _ = run(Script {}, Route { way: :preview, windows: [size("8x1")] })
     expect Program.send.calls.map(call => call.args.input.utf8_lossy()) == ["\u{1b}[1;4R"]
   }
+}
+
+test "each key waits until the screen has been drawn and has been still for the quiet time" {
+  script = plan.parse("run app\nsizes 1x1 2x2\n{each("press a b", "type a\ntype b")}").script
+  var playback = Playback([prints(1s, "App"), prints(1300ms, "1"), prints(1450ms, "2")])
+  _ = with Program = edit playback { run(script, Route { way: :preview, windows: [size("8x1")] }) }
+  expect playback.inputs.map(input => input.0) == ["a", "b"]
+  expect 1200ms <= playback.inputs[0].1 < 1250ms
+  expect 1650ms <= playback.inputs[1].1 < 1700ms
+}
+
+// This counts in steps of 50 ms.
+type Moment = Int where 0 <= it <= 30
+
+test "time in which the tester was stalled isn't taken for stillness" (
+  at: Moment,
+  length: Moment,
+  is_before_looking: Bool,
+) {
+  stall = Stall { at: 50ms * at, length: 50ms * length, is_before_looking }
+  counting = List.filled_by(9, tick => prints(150ms * (tick + 1), "\rApp{tick + 1}"))
+  expect played(counting, way: :preview, stall: stall).0 == "App9"
+}
+
+test "a change isn't missed because the tester was stalled until the watch was up" {
+  stall = Stall { at: 1s, length: 500ms, is_before_looking: each(true, false) }
+  expect played([prints(1100ms, "1")], stall: stall).0 == changed_late
+}
+
+// Its output is always ready, so listening to it never waits. It ends after a while, in case the
+// tester doesn't stop.
+type Firehose { reads: Int = 0 }
+
+Firehose is Program {
+  fn listen(edit self, _patience: Duration) -> Program.listen {
+    @reads += 1
+    if @reads == 10 { _ = tasks.sleep(1s) }
+    :ok(if @reads < 1000 { :output(copy "y".bytes) } else { :ended(:exited(0)) })
+  }
+
+  fn send(self, _input: [u8]) {}
+
+  fn resize(self, _window: Window) {}
+
+  fn is_working(self) -> Program.is_working { :ok(true) }
+}
+
+test "output that never pauses doesn't keep a run from being interrupted" {
+  shown = tasks.limit_waits(500ms, () => with Program = Firehose {} {
+    summary(run(Script {}, Route { way: :fresh, windows: [size("8x1")] })) catch Interrupted(_) {
+      "interrupted"
+    }
+  })
+
+  expect shown == "interrupted"
 }
