@@ -189,3 +189,29 @@ test "a program that ends just after it had seemed settled has ended" {
 
     """)
 }
+
+test "a screen that can't be shown is explained, with exit code 1" {
+  expect_report(printer(""), "timeout 1s", "--show 12x3", 1, """
+        the screen stayed blank, outside any changeable regions, after starting at 12x3
+
+    """)
+}
+
+test "a command that can't start is reported with exit code 2" {
+  with_plans(() => {
+    Exec.register("app", Script { runnable: false })
+    expect run_command(each("plan", "plan --show 7x3"))
+      == CommandResult { exit_code: 2, stderr: "everysize: app isn't a program\n" }
+  })
+}
+
+test "an interrupted run ends by its signal, and shows nothing as passing" {
+  with_plans(() => {
+    Exec.register("app", printer(""))
+    process = start_command(each("plan", "plan --show 7x3"))
+    scenarios.wait(1s)
+    process.signal(:int)
+    expect process.wait_for_exit(1m) == 130
+    expect not process.stdout().contains(" pass\n")
+  })
+}

@@ -103,3 +103,11 @@ test "both printed maps have each size's own verdict, or else a dash" (entries: 
   passes = final_map.count((_, mark) => mark == "pass")
   expect report.summary().starts_with("{report.planned.size} sizes: {passes} passed")
 }
+
+test "every verdict but a pass is explained" {
+  verdict = each(Verdict.all)
+  expect report_of("40x10", [("40x10", verdict)])
+      .text()
+      .starts_with("40x10 {verdict.word}\n  because\n")
+    == (verdict != :passed)
+}

@@ -88,3 +88,7 @@ test "each named color is its own number, and no other" {
 test "every attribute of a character is compared" {
   expect draw("2x1", "\u{1b}[{each(1, 2, 3, 4, 7, 9, 31, 41)}ma") != draw("2x1", "a")
 }
+
+test "a space's background is the same color by name as by number" {
+  expect draw("2x1", "\u{1b}[44m ") == draw("2x1", "\u{1b}[48;5;4m ")
+}
