@@ -121,8 +121,6 @@ pub fn find(screen: Screen, label: Str) -> List<Stretch> {
 
   var places = List<Stretch>()
   for row, line in screen.lines {
-    invariant has_all_before(places, screen, label, row + 1, 1)
-
     for column in 0..line.size {
       invariant has_all_before(places, screen, label, row + 1, column + 1)
 
@@ -172,7 +170,6 @@ fn matched_width(cells: [Cell], label: Str) -> Int? {
   for at, cell in cells {
     invariant spelling(cells[..at]) + rest.bytes == label.bytes
     invariant at == 0 or not cells[0].is_right_half
-    invariant every width in 0..at { not begins_with(cells, width, label) }
 
     if cell.is_right_half {
       if at == 0 { return none }
@@ -186,8 +183,6 @@ fn matched_width(cells: [Cell], label: Str) -> Int? {
       }
     } by {
       spelling_grows(cells, at, width)
-      prove appears_at(rest.bytes, cell.text.bytes, 0)
-      utf8_match(rest.bytes, cell.text.bytes, 0)
     }
 
     if rest.is_empty() { return at }

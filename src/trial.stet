@@ -246,7 +246,6 @@ fn Trial.keep_watching(edit self) {
   start = Clock.monotonic()
   var vigil = Vigil(Screen.of(@pane)), still_for = @still_for
   loop {
-    invariant vigil.settled == Screen.of(old @pane)
     invariant if vigil.is_in_doubt {
       @pane.is_updating()
     } else {
