@@ -43,10 +43,20 @@ fn try_size<E>(plan: Plan, window: Window, run_route: fn(Route) -> Outcome fails
       and runs.map(run => run.route) == routes_to(window, plan.bounds, plan.script.detours)
   }
 
+  claim before assess(runs, _) {
+    every run in runs {
+      any try_route(route, _) returned made { route == run.route and made == run }
+    }
+  }
+
   claim if succeeds { last assess returned tried and tried == result }
 
   routes = routes_to(window, plan.bounds, plan.script.detours)
-  assess(routes.map(route => Run { route, outcome: run_route(route) }), plan.script)
+  assess(routes.map(route => try_route(route, run_route)), plan.script)
+}
+
+fn try_route<E>(route: Route, run_route: fn(Route) -> Outcome fails E) -> Run {
+  Run { route, outcome: run_route(route) }
 }
 
 // The findings are put into words at once, so that a long survey doesn't keep its screens.
