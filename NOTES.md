@@ -3,6 +3,8 @@
 ## Open questions about the spec
 - **What if a `wait` label never comes, on a screen that blinks?** The wait gives up as usual, but a blinking screen must never be FAIL. So the first fresh start is watched then too, and a change makes the size UNSETTLED, even if it's the label arriving late.
 - **What if the screen changes during the watch, and then the program ends?** A crash usually prints something first. So an ending within 100 ms of the change is ENDED, and after that the size is UNSETTLED.
+- **What if a synchronized update is open on a still screen at the timeout?** It may only be redrawing a changeable region, which must never keep a screen from settling. So it gets `timeout` from its own start to end, and a wait can take up to twice `timeout`.
+- **What if a program begins each synchronized update within 5 ms of ending the last?** Its screen is never seen whole, so the size is UNSETTLED, even if only changeable cells change. That falls short of rule 5, but judging a half-drawn screen would break rule 3.
 
 ## Rules that must always hold
 1. A size that wasn't tried to the end is never shown as passing.
@@ -24,7 +26,6 @@
 - Keys are sent before any resizing, at the route's first size. Each waits for a settled screen, unless it follows a `wait` line.
 - The 1.2 seconds of a fresh start's watch count from the last change, key or `wait` label. The screen that's judged is the one from before the watch.
 - If a synchronized update has changed cells and is still open when the watch is up, it gets `timeout` to end. If it doesn't, the size is UNSETTLED.
-- If a synchronized update is open on a still screen when a wait times out, it gets `timeout` from its own start to end. So a wait can take up to twice `timeout`.
 - If the first fresh start gave no screen, no route is compared with it, but claims are still checked on the others.
 - Trouble on the way to a size counts against that size. If that hides which sizes are at fault, the report also maps the fresh starts alone.
 - Cells are compared by character, colors and attributes, but a space's text color doesn't count unless it can be seen.
