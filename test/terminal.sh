@@ -50,3 +50,15 @@ show 'timeout 1m' <<'APP'
 echo working; awk 'BEGIN { for (i = 0; i < 30000000; i++) n += i }'; echo finished; sleep 60
 APP
 grep -q finished out
+
+# So is one whose work is many short commands, as a shell script's is.
+show 'timeout 1m' <<'APP'
+echo working; for i in $(seq 3000); do /bin/true; done; echo finished; sleep 60
+APP
+grep -q finished out
+
+# So is a worker whose parent has gone.
+show 'timeout 1m' <<'APP'
+echo working; ( (awk 'BEGIN { for (i = 0; i < 30000000; i++) n += i }'; echo finished) & ); sleep 60
+APP
+grep -q finished out
