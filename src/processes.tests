@@ -2,22 +2,37 @@ import system { FakeDisk }
 
 with Fs, Disk, FileInfo, FileControl = FakeDisk.new()
 
-fn add_thread(process: Int, thread: Int, status: Str, children: Str = "") {
-  Fs.files["/proc/{process}/task/{thread}/stat"] = concat(["{thread} {status} 1 1"])
+fn add_thread(process: Int, thread: Int, name: Str, state: Str, children: Str = "") {
+  Fs.files["/proc/{process}/task/{thread}/status"] = concat(["Name:\t{name}\nState:\t{state}\n"])
   Fs.files["/proc/{process}/task/{thread}/children"] = concat([children])
 }
 
+// The program is process 10, and its keeper is 9.
+fn add_keeper(orphans: Str = "") {
+  Fs.files["/proc/10/status"] = concat(["Pid:\t10\nPPid:\t9\n"])
+  add_thread(9, 9, "keeper", "S", children: "10 {orphans}")
+}
+
 test "a sleeping program isn't working, whatever it's named" {
-  add_thread(10, 10, "(a) R (b) S", children: "11 99 ")
-  add_thread(11, 11, "(gone) Z")
-  add_thread(20, 20, "(stranger) R")
+  add_keeper()
+  add_thread(10, 10, "State: R", "S (sleeping)", children: "11 99 ")
+  add_thread(11, 11, "gone", "Z (zombie)")
+  add_thread(20, 20, "stranger", "R (running)")
   expect not is_any_working(10)
 }
 
 test "any thread of any descendant counts" {
-  add_thread(10, 10, "(sh) S", children: "11 ")
-  add_thread(11, 11, "(app) S")
-  add_thread(11, 12, "(app) S", children: "13 ")
-  add_thread(13, 13, "(helper) {each("R", "D")}")
+  add_keeper()
+  add_thread(10, 10, "sh", "S", children: "11 ")
+  add_thread(11, 11, "app", "S")
+  add_thread(11, 12, "app", "S", children: "13 ")
+  add_thread(13, 13, "helper", each("R (running)", "D (disk sleep)"))
+  expect is_any_working(10)
+}
+
+test "an orphan counts" {
+  add_keeper(orphans: "11 ")
+  add_thread(10, 10, "sh", "S")
+  add_thread(11, 11, "worker", "R")
   expect is_any_working(10)
 }
