@@ -54,3 +54,9 @@ check 'sizes 1000x500 999x500
 timeout 1m' 1 'row 500, column 999' <<'APP'
 printf '\033[?1049hhi\033[9999;9999Hx'; exec sleep 60
 APP
+
+# It fills the window with emoji of two code points each.
+check 'sizes 400x100 398x100' 0 '2 passed' <<'APP'
+printf '\033[?1049h'
+for _ in $(seq 100); do printf '\r\n'; printf '❤️%.0s' $(seq 199); done; exec sleep 60
+APP
