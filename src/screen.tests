@@ -22,6 +22,7 @@ test "a space that can be seen isn't blank" {
 table Piece | text: Str {
   letter    | "a"
   space     | " "
+  no_break  | "\u{a0}"
   wide      | "日"
   mark      | "\u{301}"
   heart     | "❤"
@@ -33,9 +34,12 @@ table Piece | text: Str {
   consonant | "क"
   virama    | "\u{94d}"
   prefix    | "\u{600}"
+  voicing   | "\u{ff9e}"
   jamo      | "\u{1100}"
   invisible | "\u{200b}"
   red       | "\u{1b}[31m"
+  true_ink  | "\u{1b}[38;2;0;0;0m"
+  bar       | "|"
   plain     | "\u{1b}[m"
   back      | "\u{8}"
   forward   | "\u{1b}[C"
@@ -48,6 +52,22 @@ test "a character keeps its column whatever comes before it" (pieces: List<Piece
   expect screen.cell(1, 8).text == "|"
 }
 
+// A crop drops a wide character that it would cut, so it shows where each cell's text ends.
+test "the cells up to any column hold what a crop there leaves" (pieces: List<Piece>) {
+  var pane = tui.Pane.new(7, 3, 0)
+  _ = pane.push(pieces.map(piece => piece.text).join(""))
+  screen = Screen.of(pane)
+  for columns in 1..=7 {
+    var cropped = tui.Frame.new((columns, 3))
+    cropped.put_frame(0, 0, pane.frame(0))
+    for row, runs in cropped.runs() {
+      line = screen.lines[row]
+      whole = if line.get(columns)?.is_right_half == true { columns - 1 } else { columns }
+      expect text_of(line[..whole]).trim_end() == runs.map(run => run.text).join("").trim_end()
+    }
+  }
+}
+
 test "a sign that Unicode joins to the next character still has its own cell" {
   expect draw("2x1", "a\u{600}|").cell(1, 2).text == "|"
 }
@@ -57,7 +77,13 @@ test "the parts of an emoji are joined only if they were sent together" {
   expect draw("6x1", "👍\u{1b}[1;3H🏽|").cell(1, 5).text == "|"
   expect draw("6x1", "❤\u{1b}[P🏽|").cell(1, 4).text == "|"
   expect draw("6x1", " 🏽\u{200d}|").cell(1, 4).text == "|"
+  expect draw("6x1", "\u{a0}\u{302e}|").row_text(1).starts_with("\u{a0}\u{302e}|")
   expect draw("6x1", "aa❤|\r❤\u{fe0f}\u{200d}").cell(1, 4).text == "|"
+}
+
+test "a flag is one wide character, even before half of another" {
+  expect draw("4x1", "🇩🇩🇩\u{200d}").lines[0].map(cell => cell.text)
+    == ["🇩🇩", "🇩🇩", "🇩\u{200d}", " "]
 }
 
 test "any output gives a screen of the window's size" (pieces: List<Piece>, noise: Text) {
