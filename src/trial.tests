@@ -155,6 +155,14 @@ test "blinking can't hide in updates that follow each other with no gap" {
   expect played(blinks).0 == "unfinished_frame after starting at 8x1"
 }
 
+test "a changeable cell may be redrawn in updates that follow each other with no gap" {
+  ticks = List.filled_by(200, at => {
+    prints(16ms * (at + 1), "{end_update}{begin_update}\u{1b}[1;4H{at % 10}")
+  })
+
+  expect played(ticks, "timeout 1s\nchangeable columns 4").0.starts_with("App")
+}
+
 test "an update of a changeable cell that's open at the timeout is waited for" {
   lines = "wait Help\ntimeout 1s\nchangeable columns 4"
   opening = prints(980ms, "{begin_update}1")
