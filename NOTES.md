@@ -4,7 +4,6 @@
 - **What if a `wait` label never comes, on a screen that blinks?** The wait gives up as usual, but a blinking screen must never be FAIL. So the first fresh start is watched then too, and a change makes the size UNSETTLED, even if it's the label arriving late.
 - **What if the screen changes during the watch, and then the program ends?** A crash usually prints something first. So an ending within 100 ms of the change is ENDED, and after that the size is UNSETTLED.
 - **What if a synchronized update is open on a still screen at the timeout?** It may only be redrawing a changeable region, which must never keep a screen from settling. So it gets `timeout` from its own start to end, and a wait can take up to twice `timeout`.
-- **What if a program begins each synchronized update within 5 ms of ending the last?** Its screen is never seen whole, so the size is UNSETTLED, even if only changeable cells change. That falls short of rule 5, but judging a half-drawn screen would break rule 3.
 
 ## Rules that must always hold
 1. A size that wasn't tried to the end is never shown as passing.
@@ -33,6 +32,7 @@
 - A blank screen hasn't settled at the start or after the last key. After a resize it has, and is compared.
 - Output with gaps under 5 ms, for up to 30 ms, is one frame, and so is a synchronized update. What's shown within a frame isn't a change.
 - While the program or a descendant is using the processor or a disk, a still screen isn't judged until the timeout. So a program that never sleeps is slow to test.
+- A program that begins each synchronized update within 5 ms of ending the last is judged at the timeout too, on its last finished frame. That takes the usual `ESC[?2026h`, with no other mode in the same command.
 - The terminal is an xterm-256color with a dark background and no scrollback. A resize crops the alternate screen, and wraps the main one again. COLUMNS and LINES are unset.
 - At the end of a run the program gets SIGHUP. It and all that it started are killed within about a second.
 - A width or a height is 1 to 65535, as in Linux.

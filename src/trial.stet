@@ -30,6 +30,10 @@ const frame_gap = 5ms
 // Output that goes on for longer is looked at after every read, or nothing would be seen to move.
 const longest_frame = 30ms
 
+// A synchronized update is drawn between these.
+const begin_sync = "\u{1b}[?2026h"
+const end_sync = "\u{1b}[?2026l"
+
 // This is about how often a window reports its size while its corner is dragged.
 const rapid_gap = 10ms
 
@@ -43,12 +47,15 @@ type Goal = stillness | content | label(Text)
 
 // `frame_start` is when the latest unbroken output began, and is none during a pause.
 // `still_for` is how long the latest screen that seemed settled was seen to stay the same.
+// `unshown` is an update that has just begun. It's kept off the pane until the frame before it has
+// been seen, or a program that begins each update as it ends the last would never be seen whole.
 type Trial {
   script: read Script,
   pane: tui.Pane,
   last_action: Text,
   frame_start: MonotonicTime? = none,
   still_for: Duration = 0s,
+  unshown: List<u8> = [],
 }
 
 // The program has to have just started, in the route's first window.
@@ -155,6 +162,7 @@ fn Trial.reach_screen(edit self) -> Screen {
 fn Trial.window(self) -> Window { Window { columns: @pane.columns, rows: @pane.rows } }
 
 fn Trial.resize(edit self, window: Window) {
+  @show(@unshown.size)
   @pane.resize(window.columns, window.rows)
   Program.resize(window)
   @last_action = "resizing to {window}"
@@ -208,7 +216,9 @@ fn Trial.wait_for(edit self, goal: Goal) -> Screen {
 
     if not @pane.is_updating() { whole_at = now }
     drawing_since = if @pane.is_updating() { some(whole_at) } else { none }
-    activity = Activity { drawing_since, is_working }
+
+    // A program that has begun its next update may be about to change, even if it's asleep.
+    activity = Activity { drawing_since, is_working: is_working or not @unshown.is_empty() }
     match watch.progress(activity, script.quiet, script.timeout, now) {
       :waiting => {}
       :never_settled if watch.is_still(script.quiet, now) => fail @stop(:unfinished_frame)
@@ -295,7 +305,9 @@ fn Trial.read_frame(edit self) -> Bool {
   claim if succeeds { result or identical(@pane, old @pane) }
   claim identical(@script, old @script)
 
-  if not @listen() { return false }
+  had_unshown = not @unshown.is_empty()
+  if had_unshown { @show(@unshown.size) }
+  if not @listen() { return had_unshown }
   while @frame_start is some(start) and Clock.monotonic() - start < longest_frame { _ = @listen() }
   true
 }
@@ -306,8 +318,8 @@ fn Trial.listen(edit self) -> Bool {
   match heard {
     :output(bytes) => {
       if @frame_start is none { @frame_start = Clock.monotonic() }
-      replies = @pane.push(bytes)
-      if not replies.is_empty() { Program.send(replies) }
+      @unshown.extend(bytes)
+      @show(before_open_update(@unshown))
       if not tasks.yield_now() { fail Interrupted {} }
       true
     }
@@ -315,9 +327,29 @@ fn Trial.listen(edit self) -> Bool {
       @frame_start = none
       false
     }
-    :ended(ending) => fail @stop(:ended(ending))
+    :ended(ending) => {
+      @show(@unshown.size)
+      fail @stop(:ended(ending))
+    }
     :interrupted => fail Interrupted {}
   }
+}
+
+// Moves the first `count` of the unshown bytes to the pane.
+fn Trial.show(edit self, count: Int) {
+  replies = @pane.push(@unshown[..count])
+  @unshown.remove_range(0, count)
+  if not replies.is_empty() { Program.send(replies) }
+}
+
+// Returns how many of the bytes come before an update that they begin and don't end.
+fn before_open_update(bytes: [u8]) -> Int {
+  for at in reverse 0..bytes.size {
+    if bytes[at..].starts_with(end_sync) { break }
+    if bytes[at..].starts_with(begin_sync) { return at }
+  }
+
+  bytes.size
 }
 
 fn Trial.stop(self, take cause: Cause) -> Stop {

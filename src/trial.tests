@@ -152,7 +152,7 @@ test "blinking can't hide in updates that follow each other with no gap" {
     prints(500ms * (at + 1), "{begin_update}\rApp{["_", " "][at % 2]}{end_update}{begin_update}")
   })
 
-  expect played(blinks).0 == "unfinished_frame after starting at 8x1"
+  expect played(blinks).0 == changed_late
 }
 
 test "a changeable cell may be redrawn in updates that follow each other with no gap" {
@@ -161,6 +161,30 @@ test "a changeable cell may be redrawn in updates that follow each other with no
   })
 
   expect played(ticks, "timeout 1s\nchangeable columns 4").0.starts_with("App")
+}
+
+test "the update that follows a finished one is waited for, even on a screen that has been still" {
+  cues = [
+    prints(50ms, begin_update),
+    prints(500ms, "{end_update}{begin_update}1"),
+    prints(900ms, end_update),
+  ]
+
+  expect played(cues, way: :preview).0 == "App1"
+}
+
+test "a query within an update is answered, and last words there are kept" {
+  cues = [
+    prints(0s, "App{begin_update}\u{1b}[6n"),
+    prints(50ms, "{end_update}{begin_update}Oops"),
+    Cue { at: 51ms, heard: :ended(:exited(1)) },
+  ]
+
+  with Program = Playback(cues) {
+    result = run(Script {}, Route { way: :preview, windows: [size("8x1")] })
+    expect result is :stopped(stop) and stop.screen.row_text(1) == "AppOops "
+    expect Program.send.calls.map(call => call.args.input.utf8_lossy()) == ["\u{1b}[1;4R"]
+  }
 }
 
 test "an update of a changeable cell that's open at the timeout is waited for" {

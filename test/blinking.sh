@@ -36,3 +36,12 @@ done
 APP
 printf 'run sh app.sh\nsizes 40x10 60x10\ntimeout 2s\nchangeable rows 1 columns 9\n' > plan
 "$PROGRAM" plan --only 40x10 > out || { cat out; exit 1; }
+
+# It begins each update in the same write that ends the last.
+cat > app.sh <<'APP'
+printf '\033[?1049hSearch:'
+while :; do
+  for mark in _ ' '; do printf '\033[?2026l\033[?2026h\033[1;9H%s' "$mark"; sleep 0.02; done
+done
+APP
+"$PROGRAM" plan --only 40x10 > out || { cat out; exit 1; }
