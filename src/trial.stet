@@ -30,6 +30,11 @@ const frame_gap = 5ms
 // Output that goes on for longer is looked at after every read, or nothing would be seen to move.
 const longest_frame = 30ms
 
+// Two bytes can cost a pass over the screen, so output goes to the pane in pieces, and what's left
+// after `longest_push` waits. Ordinary output never takes that long.
+const piece_bytes = 256
+const longest_push = 100ms
+
 // A synchronized update is drawn between these.
 const begin_sync = "\u{1b}[?2026h"
 const end_sync = "\u{1b}[?2026l"
@@ -47,8 +52,9 @@ type Goal = stillness | content | label(Text)
 
 // `frame_start` is when the latest unbroken output began, and is none during a pause.
 // `still_for` is how long the latest screen that seemed settled was seen to stay the same.
-// `unshown` is an update that has just begun. It's kept off the pane until the frame before it has
-// been seen, or a program that begins each update as it ends the last would never be seen whole.
+// `unshown` is the rest of a flood, or an update that has just begun. That's kept off the pane
+// until the frame before it has been seen, or updates with no gap between them would never be seen
+// whole.
 type Trial {
   script: read Script,
   pane: tui.Pane,
@@ -217,7 +223,7 @@ fn Trial.wait_for(edit self, goal: Goal) -> Screen {
     if not @pane.is_updating() { whole_at = now }
     drawing_since = if @pane.is_updating() { some(whole_at) } else { none }
 
-    // A program that has begun its next update may be about to change, even if it's asleep.
+    // Unshown output may change the screen, even if the program is asleep.
     activity = Activity { drawing_since, is_working: is_working or not @unshown.is_empty() }
     match watch.progress(activity, script.quiet, script.timeout, now) {
       :waiting => {}
@@ -307,6 +313,7 @@ fn Trial.read_frame(edit self) -> Bool {
 
   had_unshown = not @unshown.is_empty()
   if had_unshown { @show(@unshown.size) }
+  if not @unshown.is_empty() { return true }
   if not @listen() { return had_unshown }
   while @frame_start is some(start) and Clock.monotonic() - start < longest_frame { _ = @listen() }
   true
@@ -320,7 +327,6 @@ fn Trial.listen(edit self) -> Bool {
       if @frame_start is none { @frame_start = Clock.monotonic() }
       @unshown.extend(bytes)
       @show(before_open_update(@unshown))
-      if not tasks.yield_now() { fail Interrupted {} }
       true
     }
     :silence => {
@@ -335,11 +341,19 @@ fn Trial.listen(edit self) -> Bool {
   }
 }
 
-// Moves the first `count` of the unshown bytes to the pane.
+// Moves the first `count` of the unshown bytes to the pane, or as many as there's time for.
 fn Trial.show(edit self, count: Int) {
-  replies = @pane.push(@unshown[..count])
-  @unshown.remove_range(0, count)
-  if not replies.is_empty() { Program.send(replies) }
+  start = Clock.monotonic()
+  var shown = 0
+  while shown < count and Clock.monotonic() - start < longest_push {
+    end = min(shown + piece_bytes, count)
+    replies = @pane.push(@unshown[shown..end])
+    if not replies.is_empty() { Program.send(replies) }
+    shown = end
+  }
+
+  @unshown.remove_range(0, shown)
+  if not tasks.yield_now() { fail Interrupted {} }
 }
 
 // Returns how many of the bytes come before an update that they begin and don't end.
