@@ -107,6 +107,7 @@ fn run(options: Options) -> u8 {
 
 fn main() -> u8 {
   claim every run(_) returned code { result == code }
+  claim after cli.read returned _ { run called }
 
   options = cli.read<Options>("everysize") catch e { return cli.report(e) }
   (exit_code, received) = sockets.until_signal([:int, :term, :hup], 5s, () => run(options))
