@@ -2,24 +2,18 @@
 
 ## Open questions about the spec
 - **May `--jobs` change a verdict?** All copies are read on one core. If it falls behind, as with 12 to 24 large windows that clear and redraw 60 times a second without synchronized updates, it sees half-drawn screens, and a size that passes alone is UNSETTLED. That falls short of rules 5 and 9. Skipping those looks could miss real movement, and trying each such size again alone would be slow.
-- **Should resized screens be watched for blinking too?** A blink that only a resize sets off can pass or FAIL, unless `quiet` is longer than its pauses. That falls short of rule 8, but watching every route would take 1.2 seconds for each, against rule 9.
 - **Should `quiet` count from the end of a program's work?** It counts from the screen's last change. So a program that computes for 1.5 seconds, sleeps for 50 ms and then draws is judged before it draws, and can FAIL. Counting from its work could hold an animated program until the timeout.
-- **Is a screen blank if all that it shows is changeable?** It is, so it's UNSETTLED, as with `changeable rows 1` in a window of one row, and so is each size whose routes start there. That falls short of rule 5. Otherwise a program that draws its clock first could pass before it has drawn anything else.
-- **Should labels match by how they look?** They match by code points, so `visible café` fails if the accent is a separate mark, and passes on black text on black.
 - **Is it a mistake if a claim's `from` is larger than every size?** It's accepted, and that claim is never checked.
-- **What if a `wait` label never comes, on a screen that blinks?** The wait gives up as usual, but a blinking screen must never be FAIL. So the first fresh start is watched then too, and a change makes the size UNSETTLED, even if it's the label arriving late.
-- **What if the screen changes during the watch, and then the program ends?** A crash usually prints something first. So an ending within 100 ms of the change is ENDED, and after that the size is UNSETTLED.
-- **What if a synchronized update is open on a still screen at the timeout?** It may only be redrawing a changeable region, which must never keep a screen from settling. So it gets `timeout` from its own start to end, and a wait can take up to twice `timeout`.
 
 ## Rules that must always hold
 1. A size that wasn't tried to the end is never shown as passing.
-2. A size passes only if every way of arriving there shows what a fresh start shows, and all my claims hold.
+2. A size passes only if every way of arriving there shows what a fresh start shows, and all my claims hold. Their labels match by code points, whatever their colors.
 3. A screen is judged only after it has settled, and one that never settles gets its own verdict.
 4. Every difference names its exact rows and columns: no differing cell is left out, and no other is named.
-5. What happens in a region that I marked as changeable is never a difference, and never keeps a screen from settling.
+5. What happens in a region that I marked as changeable is never a difference, and never keeps a screen from settling. But a screen that shows nothing but changeable cells is blank, and a blank one hasn't settled at the start or after the last key.
 6. Every planned sequence ends at the size that it's reported for.
 7. My program can't hang the tester, write to my terminal through it, or stay running after it.
-8. A screen that keeps changing by itself outside my changeable regions, with pauses of a second or less, is UNSETTLED, never pass or FAIL.
+8. If the screen of a size's first fresh start keeps changing by itself outside my changeable regions, with pauses of a second or less, the size is UNSETTLED, or ENDED if the program ends, and never pass or FAIL. No other run is watched for that.
 9. Watching for that changes nothing in the report on a screen that stays still, or changes only in those regions, and takes at most about 1.2 seconds for each size.
 
 ## Other rules
@@ -30,12 +24,15 @@
 - Growing changes the width and then the height, and shrinking the height and then the width. Each waits for the screen to settle at every step. Rapid resizing swings between the extremes about every 10 ms, and only waits at the end.
 - Keys are sent before any resizing, at the route's first size. Each waits for a settled screen, unless it follows a `wait` line.
 - The 1.2 seconds of a fresh start's watch count from the last change, key or `wait` label. The screen that's judged is the one from before the watch.
+- If a `wait` label never comes, the first fresh start is still watched. A change then makes the size UNSETTLED, even if it's the label arriving late.
+- If the screen changes during the watch and the program ends within 100 ms, the size is ENDED, since a crash usually prints something first. If it ends any later, the size is UNSETTLED.
+- A synchronized update that's open on a still screen at the timeout gets `timeout` from its own start to end, since it may only be redrawing a changeable region. So a wait can take up to twice `timeout`.
 - If a synchronized update has changed cells and is still open when the watch is up, it gets `timeout` to end. If it doesn't, the size is UNSETTLED.
 - If the first fresh start gave no screen, no route is compared with it, but claims are still checked on the others.
 - Trouble on the way to a size counts against that size. If that hides which sizes are at fault, the report also maps the fresh starts alone.
 - Cells are compared by character, colors, bold, dim, italic, underline, reverse and strike. A space's text color doesn't count unless it can be seen. The blink attribute isn't compared, and concealed text is blank.
 - Claims are checked at the end of every route, on the whole screen, including its changeable regions. If a label is shown several times, any one may meet `centered` or `aligned`. A centered label's margins may differ by one.
-- A blank screen hasn't settled at the start or after the last key. After a resize it has, and is compared.
+- After a resize, a blank screen has settled, and is compared.
 - Output with gaps under 5 ms, for up to 30 ms, is one frame, and so is a synchronized update. What's shown within a frame isn't a change.
 - While the program or a descendant, even an orphan, is using the processor or a disk, or its output is still being drawn, a still screen isn't judged until the timeout. So a program that never sleeps is slow to test.
 - A program that begins each synchronized update within 5 ms of ending the last is judged at the timeout too, on its last finished frame. That takes the usual `ESC[?2026h`, with no other mode in the same command.
