@@ -11,18 +11,29 @@ pub fn prints(at: Duration, text: Str) -> Cue { Cue { at, heard: :output(copy te
 // The tester is kept from running for a while, just before or just after it looks for output.
 pub data Stall { at: Duration, length: Duration, is_before_looking: Bool }
 
+// The program is at work from one time until just before another.
+pub data Spell { from: Duration, until: Duration }
+
+pub fn Spell.has(self, at: Duration) -> Bool { @from <= at < @until }
+
 // `inputs` has what was sent to the program, and when.
 pub type Playback {
   cues: List<Cue>,
   start: MonotonicTime,
   is_busy: Bool,
   stall: Stall?,
+  work: List<Spell>,
   pub readonly inputs: List<(Text, Duration)> = [],
 }
 
 // One that's busy never sleeps, as far as Linux can tell.
-pub fn Playback.new(cues: [Cue], is_busy: Bool = false, stall: Stall? = none) -> Playback {
-  Playback { cues: cues.sorted_by(cue => cue.at), start: Clock.monotonic(), is_busy, stall }
+pub fn Playback.new(
+  cues: [Cue],
+  is_busy: Bool = false,
+  stall: Stall? = none,
+  work: [Spell] = [],
+) -> Playback {
+  Playback { cues: cues.sorted_by(cue => cue.at), start: Clock.monotonic(), is_busy, stall, work }
 }
 
 fn Playback.stall_if_due(edit self, is_before_looking: Bool) {
@@ -48,5 +59,7 @@ pub Playback is Program {
 
   fn resize(self, _window: Window) {}
 
-  fn is_working(self) -> Program.is_working { :ok(@is_busy) }
+  fn is_working(self) -> Program.is_working {
+    :ok(@is_busy or @work.any(spell => spell.has(Clock.monotonic() - @start)))
+  }
 }

@@ -3,7 +3,7 @@ import ./screen { text_of }
 import ./fake_app { FakeApp, Flaw }
 import ./helpers { size }
 import ./plan
-import ./playback { Cue, Playback, Stall, prints }
+import ./playback { Cue, Playback, Spell, Stall, prints }
 import ./program { Interrupted }
 import ./routes { Way }
 
@@ -77,10 +77,11 @@ fn played(
   lines: Str = "",
   way: Way = :fresh,
   stall: Stall? = none,
+  work: [Spell] = [],
 ) -> (Text, Duration) {
   script = plan.parse("run app\nsizes 1x1 2x2\n{lines}").script
   start = Clock.monotonic()
-  result = with Program = Playback([prints(0s, "App")] + cues, stall: stall) {
+  result = with Program = Playback([prints(0s, "App")] + cues, stall: stall, work: work) {
     run(script, Route { way, windows: [size("8x1")] })
   }
 
@@ -100,6 +101,12 @@ test "a fresh start is watched until it has been still for 1.2 seconds in all" {
 
 test "a screen that has been still for that long already isn't watched" {
   expect played([], "quiet 2s").1 == played([], "quiet 2s", :fresh_again).1
+}
+
+test "a program that works and then pauses briefly is judged on what it draws next" {
+  drawing = prints(500ms + each(16ms, 50ms), "1")
+  work = [Spell { from: 0s, until: 500ms }]
+  expect played([drawing], way: each(:fresh, :preview), work: work).0 == "App1"
 }
 
 test "no other start is watched" {
