@@ -1,3 +1,4 @@
+import sim
 import tasks
 import ./screen { text_of }
 import ./fake_app { FakeApp, Flaw }
@@ -235,6 +236,100 @@ test "time in which the tester was stalled isn't taken for stillness" (
 test "a change isn't missed because the tester was stalled until the watch was up" {
   stall = Stall { at: 1s, length: 500ms, is_before_looking: each(true, false) }
   expect played([prints(1100ms, "1")], stall: stall).0 == changed_late
+}
+
+// A program works or sleeps for some steps of 50 ms, and may then count up on its screen.
+data Stint { steps: Steps, is_work: Bool, then_draws: Bool }
+type Steps = Int where 1 <= it <= 8
+type Routine = List<Stint> where it.size <= 8
+
+// Returns what a program prints and when it works, if it begins its routine at `start`.
+fn perform(routine: Routine, start: Duration) -> (List<Cue>, List<Spell>) {
+  var cues = List<Cue>(), work = List<Spell>(), at = start
+  for stint in routine {
+    until = at + 50ms * stint.steps
+    if stint.is_work { work.push(Spell { from: at, until }) }
+    if stint.then_draws { cues.push(prints(until, "\rApp{cues.size + 1}")) }
+    at = until
+  }
+
+  (cues, work)
+}
+
+// A slow model of README.md's rule. Returns when the wait ends, and whether the screen has settled.
+fn deserved_end(routine: Routine, quiet: Duration, timeout: Duration) -> (Duration, Bool) {
+  (cues, work) = perform(routine, 0s)
+  var now = 0s, changed_at = 0s, quiet_from = 0s, is_overrun = false
+  while now < timeout {
+    is_working = work.any(spell => spell.has(now))
+    if cues.any(cue => cue.at == now) {
+      changed_at = now
+      quiet_from = now
+    }
+
+    if is_overrun and not is_working {
+      is_overrun = false
+      quiet_from = now
+    }
+
+    if now - quiet_from >= quiet {
+      if not is_working { return (now, true) }
+      is_overrun = true
+    }
+
+    now += 5ms
+  }
+
+  (timeout, timeout - changed_at >= quiet)
+}
+
+// What a wait comes after. The routine begins then.
+table Prompt | line: Str | sizes: Str {
+  start      | ""        | "8x1"
+  key        | "press a" | "8x1"
+  resize     | ""        | "9x1 8x1"
+}
+
+test "each wait ends just when the rule says, however a program works, sleeps and draws" (
+  routine: Routine,
+  prompt: Prompt,
+  quiet_steps: Steps,
+  slack: Moment,
+) {
+  sim.set_max_delay(0ms)
+
+  // These fall between the routine's steps, so looking every 5 ms can't change what comes first.
+  quiet = 50ms * quiet_steps + 25ms
+  timeout = quiet + 50ms * slack + 15ms
+  lines = "quiet {quiet}\ntimeout {timeout}"
+  start = if prompt == :start { 0s } else { played([], lines, :preview).1 }
+  (cues, work) = perform(routine, start)
+  script = plan.parse("run app\nsizes 1x1 2x2\n{lines}\n{prompt.line}").script
+
+  began = Clock.monotonic()
+  result = with Program = Playback([prints(0s, "App")] + cues, work: work) {
+    run(script, Route { way: :preview, windows: prompt.sizes.words().map(size) })
+  }
+
+  took = Clock.monotonic() - began - start
+  (end, has_settled) = deserved_end(routine, quiet, timeout)
+  expect end <= took <= end + 10ms
+  drawn = cues.count(cue => cue.at < start + end)
+  if has_settled {
+    expect summary(result) == if drawn == 0 { "App" } else { "App{drawn}" }
+  } else {
+    expect summary(result).starts_with("restless")
+  }
+}
+
+test "time in which the tester was stalled isn't taken for rest after work" (
+  at: Moment,
+  length: Moment,
+  is_before_looking: Bool,
+) {
+  stall = Stall { at: 250ms + 50ms * at, length: 50ms * length, is_before_looking }
+  work = [Spell { from: 0s, until: 1s }]
+  expect played([prints(1190ms, "1")], way: :preview, stall: stall, work: work).0 == "App1"
 }
 
 // Its output is always ready, so listening to it never waits. It ends after a while, in case the
