@@ -1,8 +1,8 @@
 # Notes
 
 ## Open questions about the spec
+- **What if the tester looks late?** It asks whether the program is at work at its first look once the quiet time is up. That's normally within 5 ms, or 35 ms during output, but later on a machine or with a `--jobs` that holds the tester up. Work that ends in between is missed, which falls short of rule 10. Taking each late look for work would slow down idle programs, which the ticket rules out.
 - **May `--jobs` change a verdict?** All copies are read on one core. If it falls behind, as with 12 to 24 large windows that clear and redraw 60 times a second without synchronized updates, it sees half-drawn screens, and a size that passes alone is UNSETTLED. That falls short of rules 5 and 9. Skipping those looks could miss real movement, and trying each such size again alone would be slow.
-- **Should `quiet` count from the end of a program's work?** It counts from the screen's last change. So a program that computes for 1.5 seconds, sleeps for 50 ms and then draws is judged before it draws, and can FAIL. Counting from its work could hold an animated program until the timeout.
 - **Is it a mistake if a claim's `from` is larger than every size?** It's accepted, and that claim is never checked.
 
 ## Rules that must always hold
@@ -15,6 +15,7 @@
 7. My program can't hang the tester, write to my terminal through it, or stay running after it.
 8. If the screen of a size's first fresh start keeps changing by itself outside my changeable regions, with pauses of a second or less, the size is UNSETTLED, or ENDED if the program ends, and never pass or FAIL. No other run is watched for that.
 9. Watching for that changes nothing in the report on a screen that stays still, or changes only in those regions, and takes at most about 1.2 seconds for each size.
+10. If my program is at work when the quiet time is up, its screen is judged no sooner than a whole quiet time after that work, or at the timeout.
 
 ## Other rules
 - No run leaves the range of sizes that the plan gives, since a program may rightly refuse a smaller window. So nothing grows to the smallest size, and nothing shrinks to the largest.
@@ -34,7 +35,8 @@
 - Claims are checked at the end of every route, on the whole screen, including its changeable regions. If a label is shown several times, any one may meet `centered` or `aligned`. A centered label's margins may differ by one.
 - After a resize, a blank screen has settled, and is compared.
 - Output with gaps under 5 ms, for up to 30 ms, is one frame, and so is a synchronized update. What's shown within a frame isn't a change.
-- While the program or a descendant, even an orphan, is using the processor or a disk, or its output is still being drawn, a still screen isn't judged until the timeout. So a program that never sleeps is slow to test.
+- The program is at work while it or a descendant, even an orphan, is using the processor or a disk. Work that ends before the quiet time is up adds nothing to a wait.
+- While its output is still being drawn, a still screen isn't judged until the timeout. That doesn't start the quiet time again.
 - A program that begins each synchronized update within 5 ms of ending the last is judged at the timeout too, on its last finished frame. That takes the usual `ESC[?2026h`, with no other mode in the same command.
 - The terminal is an xterm-256color with a dark background and no scrollback. A resize crops the alternate screen, and wraps the main one again. COLUMNS and LINES are unset.
 - At the end of a run the program gets SIGHUP. It and all that it started are killed within about a second.

@@ -4,10 +4,14 @@ import ./regions { Region }
 import ./screen { Screen }
 
 // `screen` is the last one that was seen, and `last_change` has the cells that changed last.
+// `is_working` is set when the quiet time is up on a program that's at work, and stays set until a
+// look finds it idle. `worked_until` is the latest that such work can have ended.
 pub type Watch {
   pub readonly screen: Screen,
   pub readonly changed_at: Duration = 0s,
   pub readonly last_change: List<Stretch> = [],
+  pub readonly is_working: Bool = false,
+  pub readonly worked_until: Duration = 0s,
 }
 
 pub fn Watch.new(take screen: Screen) -> Watch { Watch { screen } }
@@ -16,6 +20,7 @@ pub fn Watch.new(take screen: Screen) -> Watch { Watch { screen } }
 pub fn Watch.see(edit self, take screen: Screen, changeable: [Region], now: Duration) {
   require screen.window == @screen.window
   claim @screen == old screen
+  claim @is_working == old @is_working and @worked_until == old @worked_until
   claim if look_alike(old @screen, @screen, changeable) {
     @changed_at == old @changed_at and @last_change == old @last_change
   } else {
@@ -33,16 +38,41 @@ pub fn Watch.see(edit self, take screen: Screen, changeable: [Region], now: Dura
 
 pub fn Watch.is_still(self, quiet: Duration, now: Duration) -> Bool { now - @changed_at >= quiet }
 
-// What's known about a program, apart from its screen.
+// The quiet time starts again at each change. It also does at the end of work that has outlasted
+// it, since a program may sleep until its next frame before it draws what it has worked out.
+fn Watch.is_quiet_time_up(self, quiet: Duration, now: Duration) -> Bool {
+  @is_still(quiet, now) and now - @worked_until >= quiet
+}
+
+// Work that begins and ends within the quiet time is never asked about. If it started that time
+// again, a program that animates a changeable region would always be held until the timeout.
+pub fn Watch.needs_state(self, quiet: Duration, now: Duration) -> Bool {
+  claim result == (@is_working or (now - @changed_at >= quiet and now - @worked_until >= quiet))
+
+  @is_working or @is_quiet_time_up(quiet, now)
+}
+
+// Takes whether the program was using the processor or a disk, just before `now`.
+pub fn Watch.see_state(edit self, is_working: Bool, now: Duration) {
+  claim @is_working == is_working
+  claim @worked_until
+    == if old @is_working or is_working { max(old @worked_until, now) } else { old @worked_until }
+  claim @screen == old @screen and @changed_at == old @changed_at
+
+  if @is_working or is_working { @worked_until = max(@worked_until, now) }
+  @is_working = is_working
+}
+
+// What's known about a program's output, apart from its screen.
 pub data Activity {
   // It's partway through a frame, so the last screen that was seen is stale.
   drawing_since: Duration?,
-  is_working: Bool,  // It's using the processor or the disk, so it may be about to draw.
+  has_unshown: Bool,  // Some isn't on the screen yet, and may change it.
 }
 
 pub type Progress = waiting | settled | never_settled
 
-// A program that's working gets until the timeout to draw. A still screen is judged then, since
+// A program that hasn't rested gets until the timeout to draw. A still screen is judged then, since
 // some programs poll for keys without ever sleeping. One that animates a changeable region may be
 // partway through a frame at just that moment, so a frame gets its own timeout to end.
 pub fn Watch.progress(
@@ -54,8 +84,8 @@ pub fn Watch.progress(
 ) -> Progress {
   spec is_quiet = now - @changed_at >= quiet
   spec is_drawing = activity.drawing_since is not none
-  claim (result == :settled)
-    == (is_quiet and not is_drawing and (not activity.is_working or now >= timeout))
+  spec has_rested = not @is_working and now - @worked_until >= quiet and not activity.has_unshown
+  claim (result == :settled) == (is_quiet and not is_drawing and (has_rested or now >= timeout))
   claim if result == :never_settled { now >= timeout and (not is_quiet or is_drawing) }
   claim if now >= timeout and not (is_quiet and is_drawing) { result != :waiting }
   claim if is_quiet and activity.drawing_since is some(since) {
@@ -65,11 +95,12 @@ pub fn Watch.progress(
   claim if now >= timeout and now >= timeout + timeout { result != :waiting }
 
   is_late = now >= timeout
+  may_draw = @is_working or activity.has_unshown or not @is_quiet_time_up(quiet, now)
   if not @is_still(quiet, now) {
     if is_late { :never_settled } else { :waiting }
   } else if activity.drawing_since is some(since) {
     if is_late and now >= min(since, timeout) + timeout { :never_settled } else { :waiting }
-  } else if activity.is_working and not is_late {
+  } else if may_draw and not is_late {
     :waiting
   } else {
     :settled

@@ -1,7 +1,7 @@
 import ./helpers { draw }
 import ./regions { Band }
 
-const resting = Activity { drawing_since: none, is_working: false }
+const resting = Activity { drawing_since: none, has_unshown: false }
 
 fn Watch.at(self, now: Duration, activity: Activity = resting) -> Progress {
   @progress(activity, 200ms, 5s, now)
@@ -30,11 +30,31 @@ test "a screen that still moves at the timeout never settled" {
 }
 
 test "half a frame is never judged, and a working program is judged last" {
-  watch = Watch(draw("8x2", "a"))
+  var watch = Watch(draw("8x2", "a"))
   drawing = Activity { ..resting, drawing_since: 0s }
-  working = Activity { ..resting, is_working: true }
+  behind = Activity { ..resting, has_unshown: true }
   expect watch.at(1s, drawing) == :waiting and watch.at(5s, drawing) == :never_settled
-  expect watch.at(1s, working) == :waiting and watch.at(5s, working) == :settled
+  expect watch.at(1s, behind) == :waiting and watch.at(5s, behind) == :settled
+  watch.see_state(true, 200ms)
+  expect watch.at(1s) == :waiting and watch.at(5s) == :settled
+}
+
+test "the quiet time starts again when work ends, even if the screen changed during it" {
+  var watch = Watch(draw("8x2", "a"))
+  expect not watch.needs_state(200ms, 199ms) and watch.needs_state(200ms, 200ms)
+  watch.see_state(true, 200ms)
+  watch.see(draw("8x2", "b"), [], 350ms)
+  expect watch.needs_state(200ms, 400ms)
+  watch.see_state(false, 400ms)
+  expect not watch.needs_state(200ms, 599ms) and watch.needs_state(200ms, 600ms)
+  expect watch.at(599ms) == :waiting and watch.at(600ms) == :settled
+}
+
+test "work that ends just before the timeout doesn't put the judgment off any longer" {
+  var watch = Watch(draw("8x2", "a"))
+  watch.see_state(true, 200ms)
+  watch.see_state(false, 4900ms)
+  expect watch.at(4999ms) == :waiting and watch.at(5s) == :settled
 }
 
 test "a frame that's open at the timeout gets its own time to end, unless the screen is moving" {

@@ -192,6 +192,19 @@ fn Trial.wait_for(edit self, goal: Goal) -> Screen {
     last Watch.progress(watch, _, _, _, _) returned :settled and result == watch.screen
   }
 
+  claim before Watch.see_state(_, is_working, _) {
+    last Program.is_working returned answer and is_working == (answer is not :ok(false))
+  }
+
+  // Short of the timeout, no screen is judged within a quiet time of any work that was seen.
+  claim if succeeds and goal is not :label(_) {
+    last Watch.progress(_, _, quiet, timeout, now) returned :settled
+      and (now >= timeout
+        or every Watch.see_state(_, is_working, at) returned _ {
+          not is_working or now - at >= quiet
+        })
+  }
+
   claim if succeeds and goal is not :label(_) {
     not @pane.is_updating() and result == Screen.of(@pane)
   }
@@ -206,11 +219,19 @@ fn Trial.wait_for(edit self, goal: Goal) -> Screen {
     // No finished frame goes by unseen.
     invariant if is_stale { @pane.is_updating() } else { watch.screen == Screen.of(@pane) }
     invariant if goal is :label(label) { (lack is none) == labels.is_shown(watch.screen, label) }
+    invariant every Watch.see_state(_, is_working, at) returned _ {
+      not is_working or at <= watch.worked_until
+    }
 
     // The time and the program's state are read before its output. So whatever it had drawn by
     // then is seen, however long other trials keep this one waiting.
     now = Clock.monotonic() - start
-    is_working = watch.is_still(script.quiet, now) and Program.is_working() is not :ok(false)
+    if watch.needs_state(script.quiet, now) {
+      // The work may have gone on since `now`, so its end gets a later reading.
+      is_working = Program.is_working() is not :ok(false)
+      watch.see_state(is_working, Clock.monotonic() - start)
+    }
+
     if @read_frame() { is_stale = true }
     if is_stale and not @pane.is_updating() {
       watch.see(Screen.of(@pane), script.changeable, Clock.monotonic() - start)
@@ -222,9 +243,7 @@ fn Trial.wait_for(edit self, goal: Goal) -> Screen {
 
     if not @pane.is_updating() { whole_at = now }
     drawing_since = if @pane.is_updating() { some(whole_at) } else { none }
-
-    // Unshown output may change the screen, even if the program is asleep.
-    activity = Activity { drawing_since, is_working: is_working or not @unshown.is_empty() }
+    activity = Activity { drawing_since, has_unshown: not @unshown.is_empty() }
     match watch.progress(activity, script.quiet, script.timeout, now) {
       :waiting => {}
       :never_settled if watch.is_still(script.quiet, now) => fail @stop(:unfinished_frame)
