@@ -1,10 +1,11 @@
 import ./fake_app { FakeApp, Flaw }
+import ./helpers { draw, size }
 import ./judge { Verdict }
 import ./program { Program }
 import ./plan
 import ./playback { Cue, Playback, prints }
 import ./routes { Way }
-import ./trial
+import ./trial { Stop }
 
 fn survey_of(flaw: Flaw, jobs: Int = 1, lines: Str = "") -> Report {
   parsed = plan.parse("run app\ncolumns 10 20\nrows 3 5\n{lines}")
@@ -63,6 +64,118 @@ test "a map of the fresh starts shows which sizes the trouble comes from" {
     """)
 
   expect not survey_of(each(:sound, :spinner, :never_clears)).text().contains("Fresh starts alone")
+}
+
+// The sizes of a plan, the largest area first, and of equal areas the wider first.
+const by_area = "6x3 6x2 4x3 3x3 4x2 3x2 2x3 2x2"
+
+// What becomes of a size in its first try, and in any other.
+data Fate { is_asked: Bool, is_crowded_out: Bool, first: Verdict, later: Verdict }
+
+fn Fate.verdict(self, try_number: Int) -> Verdict {
+  if try_number > 1 { @later } else if @is_crowded_out { :unsettled } else { @first }
+}
+
+// Every route shows the number of its try, so a report that mixes two tries is like neither.
+fn staged(route: Route, verdict: Verdict, try_number: Int) -> Outcome {
+  screen = draw(route.target().text(), "{try_number}")
+  stop = Stop { cause: :blank, after: "try {try_number}", screen }
+  match verdict {
+    :unsettled => :stopped(stop)
+    :ended => :stopped(Stop { ..stop, cause: :ended(:exited(1)) })
+    :failed => :stopped(Stop { ..stop, cause: :label_missing("OK") })
+    :varies if route.way == :fresh_again => :settled(draw(route.target().text(), "?"))
+    :varies | :passed => :settled(screen)
+  }
+}
+
+// These have a size for each try that has begun, been finished, or begun beside another.
+type Logbook {
+  begun: List<Window> = [],
+  finished: List<Window> = [],
+  has_crowded_retry: Bool = false,
+}
+
+shared port Tries = Logbook { begin, finish, contents }
+
+// Returns the number of the try that this route is part of.
+fn Logbook.begin(edit self, route: Route) -> Int {
+  window = route.target()
+  if route.way == :fresh {
+    if @begun.has(window) and @begun.size > @finished.size { @has_crowded_retry = true }
+    @begun.push(window)
+  }
+
+  @begun.count(each => each == window)
+}
+
+fn Logbook.finish(edit self, route: Route) {
+  if route.way == :fresh_again { @finished.push(route.target()) }
+}
+
+fn Logbook.contents(self) -> Logbook { self }
+
+type Jobs = Int where 1 <= it <= 9
+
+// Each route takes 10 ms, and Ctrl-C comes at `limit`.
+fn expect_retries(fates: [Fate], jobs: Jobs, limit: Duration) {
+  parsed = plan.parse("run app\nsizes {by_area}")
+  fate_of = Map.of_pairs(List.filled_by(8, at => (by_area.words().map(size)[at], fates[at])))
+  sizes = parsed.sizes.filter(window => fate_of[window].is_asked)
+  (report, log) = with Tries = Logbook {} {
+    surveyed = tasks.limit_waits(
+      limit,
+      () => run(parsed, sizes, jobs, shows_progress: false, route => {
+        if tasks.is_canceled() { fail Interrupted {} }
+        try_number = Tries.begin(route)
+        if tasks.sleep(10ms) is not :woke { fail Interrupted {} }
+        Tries.finish(route)
+        staged(route, fate_of[route.target()].verdict(try_number), try_number)
+      }),
+    )
+
+    (surveyed, Tries.contents())
+  }
+
+  var retries = List<Window>()
+  for window, fate in fate_of {
+    if jobs == 1 or sizes.size == 1 or not fate.is_asked or fate.verdict(1) != :unsettled {
+      continue
+    }
+
+    retries.push(window)
+    if fate.later == :unsettled { break }
+  }
+
+  // Ctrl-C only cuts the tries short.
+  expect log.begun == (sizes + retries).first_items(log.begun.size) and not log.has_crowded_retry
+  if limit == forever { expect log.finished.size == sizes.size + retries.size }
+
+  for window in parsed.sizes {
+    tries = log.finished.count(each => each == window)
+    latest = try_size(parsed, window, route => staged(route, fate_of[window].verdict(tries), tries))
+    expect report.tried.get(window) == if tries > 0 { some(latest) } else { none }
+  }
+}
+
+test "just the right sizes are tried again, alone and in order, and each reports its latest try" (
+  fates: [Fate; 8],
+  jobs: Jobs,
+) {
+  expect_retries(fates, jobs, forever)
+}
+
+test "whenever Ctrl-C comes, each size reports its latest whole try" (
+  fates: [Fate; 8],
+  jobs: Jobs,
+  hundredths: u8,
+) {
+  expect_retries(fates, jobs, 10ms * (Int(hundredths) % 50))
+}
+
+test "of sizes that are all crowded out, each is tried again, or as many as Ctrl-C leaves time for" {
+  fate = Fate { is_asked: true, is_crowded_out: true, first: :passed, later: each(Verdict.all) }
+  expect_retries(List.filled(8, fate), 8, each(forever, 45ms, 65ms, 205ms))
 }
 
 // Tries a recording at 8x2, by way of 6x2.
