@@ -77,6 +77,7 @@ fn test_sizes(plan: Plan, only: [Window], jobs: Jobs) -> u8 {
   shows_progress = Terminal.is_terminal(:error)
   report = survey.run(plan, sizes, jobs, shows_progress, route => run_route(plan, route))
   as_cleanup(() => io.write_stdout(report.text()))
+  if report.warning() is some(warning) { io.print_error("everysize: {warning}") }
   report.exit_code(sizes)
 }
 

@@ -57,11 +57,18 @@ test "someone at a terminal sees each verdict as it comes" {
 }
 
 // Runs a plan of two sizes, with any more `lines`, on a program that ignores resizing.
-fn expect_report(app: Script, lines: Str, options: Str, exit_code: Int, report: Str) {
+fn expect_report(
+  app: Script,
+  lines: Str,
+  options: Str,
+  exit_code: Int,
+  report: Str,
+  stderr: Str = "",
+) {
   with_plans(() => {
     Exec.register("app", app)
     write_file("plan", "run app\nsizes 12x3 20x3\n{lines}")
-    expect run_command("plan {options}") == CommandResult { exit_code, stdout: report }
+    expect run_command("plan {options}") == CommandResult { exit_code, stdout: report, stderr }
   })
 }
 
@@ -85,30 +92,99 @@ const both_pass = """
 
   """
 
+fn blinker() -> Script {
+  printer("Search: _", 530ms, List.filled_by(20, at => "\u{1b}[1;9H{[" ", "_"][at % 2]}"))
+}
+
+const one_left = "everysize: 1 of the sizes that never settled wasn't tried again alone, so check it with --jobs 1\n"
+const two_left = "everysize: 2 of the sizes that never settled weren't tried again alone, so check them with --jobs 1\n"
+
 test "a blinking screen is unsettled, unless its cell is changeable" {
-  app = printer("Search: _", 530ms, List.filled_by(20, at => "\u{1b}[1;9H{[" ", "_"][at % 2]}"))
+  app = blinker()
   expect_report(app, "changeable rows 1 columns 9", "--jobs 2", 0, both_pass)
-  expect_report(app, "", "--jobs 2", 1, """
-    12x3 UNSETTLED
-      fresh start
-        the screen changed after it had seemed settled, so mark these cells changeable or raise quiet
-        row 1, column 9
-                |Search:     |
-                         ^
+  expect_report(
+    app,
+    "",
+    "--jobs 2",
+    1,
+    """
+      12x3 UNSETTLED
+        fresh start
+          the screen changed after it had seemed settled, so mark these cells changeable or raise quiet
+          row 1, column 9
+                  |Search:     |
+                           ^
 
-    20x3 UNSETTLED
-      fresh start
-        the screen changed after it had seemed settled, so mark these cells changeable or raise quiet
-        row 1, column 9
-                |Search:             |
-                         ^
+      20x3 UNSETTLED
+        fresh start
+          the screen changed after it had seemed settled, so mark these cells changeable or raise quiet
+          row 1, column 9
+                  |Search:             |
+                           ^
 
-    rows \\ columns         12         20
-                 3  UNSETTLED  UNSETTLED
+      rows \\ columns         12         20
+                   3  UNSETTLED  UNSETTLED
 
-    2 sizes: 0 passed, 2 never settled. {untried}
+      2 sizes: 0 passed, 2 never settled. {untried}
 
-    """)
+      """,
+    one_left,
+  )
+}
+
+test "sizes that weren't tried again alone are counted, if several ran at once" {
+  with_plans(() => {
+    Exec.register("app", blinker())
+    write_file("plan", "run app\nsizes 12x3 16x3 20x3")
+    in_turn = run_command("plan")
+    expect in_turn.stderr == "" and in_turn.stdout.contains("3 sizes: 0 passed, 3 never settled.")
+    expect run_command("plan --jobs 3") == CommandResult { ..in_turn, stderr: two_left }
+    expect run_command("plan --jobs 3 --only 16x3").stderr == ""
+  })
+}
+
+// Each of a size's four runs stays blank for its timeout of a second, so the first tries take 4 s.
+fn start_blank_sizes(has_terminal: Bool = false) -> scenarios.HostProcess {
+  Exec.register("app", printer(""))
+  write_file("plan", "run app\nsizes 12x3 20x3\ntimeout 1s")
+  start_command("plan --jobs 2", has_terminal: has_terminal)
+}
+
+test "a new try decides the exit code, and someone at a terminal sees its verdict too" {
+  with_plans(() => {
+    process = start_blank_sizes(has_terminal: true)
+    scenarios.wait(3900ms)
+    Exec.register("app", printer("Inbox"))
+    expect process.wait_for_exit(1m) == 0
+    shown = process.terminal_output().lines()
+    expect shown[..2].sorted() == ["12x3 UNSETTLED", "20x3 UNSETTLED"]
+    expect shown[2..] == "20x3 pass\n12x3 pass\n{both_pass}".lines()
+  })
+}
+
+test "Ctrl-C before the new tries starts none, and the sizes that needed one are counted" {
+  with_plans(() => {
+    Exec.register("app", printer(""))
+    write_file("plan", "run app\nsizes 12x3 16x3 20x3\ntimeout 1s")
+    process = start_command("plan --jobs 2")
+    scenarios.wait(6500ms)
+    starts = Exec.calls.size
+    process.signal(:int)
+    expect process.wait_for_exit(1m) == 130 and Exec.calls.size == starts
+    expect process.stdout().contains("3 sizes: 0 passed, 2 never settled, 1 not tried.")
+    expect process.stderr() == two_left
+  })
+}
+
+test "a size whose new try is interrupted keeps its first, and is counted" {
+  with_plans(() => {
+    process = start_blank_sizes()
+    scenarios.wait(6s)
+    process.signal(:int)
+    expect process.wait_for_exit(1m) == 130
+    expect process.stdout().contains("2 sizes: 0 passed, 2 never settled.")
+    expect process.stderr() == two_left
+  })
 }
 
 test "a counter that ticks every second is unsettled" {

@@ -6,8 +6,9 @@ import ./window { Window }
 // `fresh` is the verdict on the fresh starts alone.
 pub data Tried { verdict: Verdict, fresh: Verdict, explanation: Text }
 
-// `tried` only has the sizes at which every route was run.
-pub data Report { planned: List<Window>, tried: Map<Window, Tried> }
+// `tried` only has the sizes at which every route was run. `unconfirmed` counts those that never
+// settled beside other sizes, and weren't tried again alone.
+pub data Report { planned: List<Window>, tried: Map<Window, Tried>, unconfirmed: Int = 0 }
 
 // A map with more widths than this is printed in parts, so that its lines don't wrap.
 const widths_per_part = 8
@@ -39,6 +40,12 @@ pub fn Report.text(self) -> Text {
   }
 
   "{text}{@map(window => @mark(window))}{@summary()}\n"
+}
+
+pub fn Report.warning(self) -> Text? {
+  if @unconfirmed == 0 { return none }
+  (were, them) = if @unconfirmed == 1 { ("wasn't", "it") } else { ("weren't", "them") }
+  "{@unconfirmed} of the sizes that never settled {were} tried again alone, so check {them} with --jobs 1"
 }
 
 fn Report.mark(self, window: Window) -> Str {

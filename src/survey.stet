@@ -10,7 +10,14 @@ import ./routes { Route, routes_to }
 import ./trial { Outcome }
 import ./window { Window }
 
-// Tries `sizes`, `jobs` of them at a time. If it's canceled, the report has those that were done.
+spec fn has_only_whole_tries(report: Report) -> Bool {
+  every window, recorded in report.tried {
+    any try_size(_, size, _) returned tried { size == window and tried == recorded }
+  }
+}
+
+// Tries `sizes`, `jobs` of them at a time, and then alone those that the others may have unsettled.
+// If it's canceled, the report has the tries that were done.
 pub fn run<E>(
   plan: Plan,
   sizes: [Window],
@@ -21,20 +28,72 @@ pub fn run<E>(
   claim if succeeds { result.planned == plan.sizes }
 
   // A size is only in the report if it was tried to the end, and then with its own verdict.
+  claim if succeeds { has_only_whole_tries(result) }
+
   claim if succeeds {
-    every window, recorded in result.tried {
-      any try_size(_, size, _) returned tried { size == window and tried == recorded }
-    }
+    retry_alone.calls.size == if jobs > 1 and sizes.size > 1 { 1 } else { 0 }
   }
 
   results = tasks.map(sizes, max_tasks: jobs, window => {
     tried = try_size(plan, window, run_route) catch Interrupted(_) { return none }
-    if shows_progress { io.print_error("{window} {tried.verdict.word}") }
+    if shows_progress { announce(window, tried) }
     some((window, tried))
   })
 
-  Report { planned: plan.sizes, tried: Map.of_pairs(results.filter_map(result => result)) }
+  var report = Report {
+    planned: plan.sizes,
+    tried: Map.of_pairs(results.filter_map(result => result)),
+  }
+
+  prove has_only_whole_tries(report)
+  if jobs > 1 and sizes.size > 1 { retry_alone(edit report, plan, shows_progress, run_route) }
+  report
 }
+
+// All copies are read on one core, and a tester that falls behind sees half-drawn screens. A size
+// that's unsettled alone too suggests that the program really moves, so it's the last to be tried.
+fn retry_alone<E>(
+  edit report: Report,
+  plan: Plan,
+  shows_progress: Bool,
+  run_route: fn(Route) -> Outcome fails E | Interrupted,
+) {
+  claim report.planned == old report.planned
+
+  // No other verdict gets a second chance, and nothing follows a size that's unsettled alone.
+  claim before try_size(_, window, _) {
+    (old report).tried.get(window)?.verdict == :unsettled
+      and every try_size(_, _, _) returned tried { tried.verdict != :unsettled }
+  }
+
+  // A size keeps its first try unless a new one is finished, which replaces it. None is lost.
+  claim every window, _ in (old report).tried { report.tried.has(window) }
+  claim every try_size(_, size, _) returned tried { report.tried.get(size) == tried }
+  claim every window, recorded in report.tried {
+    (old report).tried.get(window) == recorded
+      or any try_size(_, size, _) returned tried { size == window and tried == recorded }
+  }
+
+  unsettled = report.tried.keys().filter(window => report.tried[window].verdict == :unsettled)
+  report.unconfirmed = unsettled.size
+  spec unsorted = unsettled
+  queue = unsettled.sorted_by(window => (-window.columns * window.rows, -window.columns))
+  proof permutation_distinct(queue, unsorted, window => window)
+  prove queue.all_distinct(window => window)
+  for at, window in queue {
+    invariant every try_size(_, size, _) returned tried {
+      queue[..at].has(size) and report.tried.get(size) == tried
+    }
+
+    tried = try_size(plan, window, run_route) catch Interrupted(_) { return }
+    if shows_progress { announce(window, tried) }
+    report.tried[window] = tried
+    report.unconfirmed -= 1
+    if tried.verdict == :unsettled { return }
+  }
+}
+
+fn announce(window: Window, tried: Tried) { io.print_error("{window} {tried.verdict.word}") }
 
 fn try_size<E>(plan: Plan, window: Window, run_route: fn(Route) -> Outcome fails E) -> Tried {
   // A size is judged on a run of every planned route, and not at all if one was interrupted.

@@ -156,6 +156,12 @@ fn expect_retries(fates: [Fate], jobs: Jobs, limit: Duration) {
     latest = try_size(parsed, window, route => staged(route, fate_of[window].verdict(tries), tries))
     expect report.tried.get(window) == if tries > 0 { some(latest) } else { none }
   }
+
+  left_over = sizes.count(window => {
+    log.finished.count(each => each == window) == 1 and fate_of[window].verdict(1) == :unsettled
+  })
+
+  expect report.unconfirmed == if jobs == 1 or sizes.size == 1 { 0 } else { left_over }
 }
 
 test "just the right sizes are tried again, alone and in order, and each reports its latest try" (
