@@ -46,6 +46,37 @@ test "a mistake is reported with exit code 2, and nothing is run" {
   })
 }
 
+test "a claim that applies at none of the plan's sizes is a mistake, whatever is asked for" {
+  with_plans(() => {
+    Exec.register("app", printer("Title"))
+    command = each("plan", "plan --only 20x3", "plan --show 200x9")
+    write_file("plan", "run app\nsizes 12x3 20x3\nfrom 200x1 visible \"Help\"")
+    expect run_command(command) == CommandResult {
+      exit_code: 2,
+      stderr: "everysize: plan:3: this claim is never checked, since none of the plan's sizes is at least 200x1\n",
+    }
+
+    // Routes pass through 20x5 and 30x9, but neither is tried.
+    write_file("plan", "run app\nfrom 20x5 visible Title\nsizes 20x3 12x5\nvia 30x9")
+    expect run_command(command) == CommandResult {
+      exit_code: 2,
+      stderr: "everysize: plan:2: this claim is never checked, since none of the plan's sizes is at least 20x5\n",
+    }
+
+    expect Exec.calls.is_empty()
+  })
+}
+
+test "a claim may apply only at sizes that --only leaves out" {
+  expect_report(printer("Title"), "from 20x3 visible Help", "--only 12x3", 0, """
+    rows \\ columns    12  20
+                 3  pass   -
+
+    2 sizes: 1 passed, 1 not tried. {untried}
+
+    """)
+}
+
 test "someone at a terminal sees each verdict as it comes" {
   with_plans(() => {
     Exec.register("app", greeter())
