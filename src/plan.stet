@@ -30,10 +30,12 @@ pub type Step = press(tui.Keystroke) | write(Text) | wait_for(Label)
 // `source` is the plan's line, for the report. The claim applies to windows that `from` fits in.
 pub data Claim { source: Text, expectation: Expectation, from: Window? = none }
 
+spec fn Claim.lets_off(self, window: Window) -> Bool {
+  @from is some(least) and (window.columns < least.columns or window.rows < least.rows)
+}
+
 pub spec fn Claim.holds(self, screen: Screen) -> Bool {
-  is_exempt = @from is some(least)
-    and (screen.window.columns < least.columns or screen.window.rows < least.rows)
-  is_exempt or @expectation.holds(screen)
+  @lets_off(screen.window) or @expectation.holds(screen)
 }
 
 pub fn Claim.breach(self, screen: Screen) -> Breach? {
@@ -67,6 +69,13 @@ spec fn is_range_of(bounds: Bounds, sizes: [Window]) -> Bool {
 pub fn parse(text: Str) -> Plan {
   claim if succeeds {
     result.sizes.size >= 2 and is_range_of(result.bounds, result.sizes)
+  }
+
+  // No claim of the plan's goes unchecked.
+  claim if succeeds {
+    every rule in result.script.claims {
+      any window in result.sizes { not rule.lets_off(window) }
+    }
   }
 
   var draft = Draft {}

@@ -113,6 +113,45 @@ test "a plan that can't test anything is refused" {
   expect complaint("{head}quiet 5s") == "0: timeout has to be longer than quiet"
 }
 
+// Few values, so that a claim's size is often just at the edge of the plan's.
+type Side = Int where 1 <= it <= 5
+type Line = sizes(Side, Side) | grid(Side, Side) | via(Side, Side) | from(Side, Side) | plain_claim
+
+test "a plan is refused just if a claim applies at none of its sizes, with that claim's line" (
+  lines: List<Line>,
+) {
+  var text = "run app\nsizes 1x2 2x1\n", sizes: List<(Int, Int)> = [(1, 2), (2, 1)]
+  var widths = List<Int>(), heights = List<Int>(), claims = List<(Int, Int, Int)>()
+  for line in lines {
+    match line {
+      :sizes(width, height) => {
+        text.add("sizes {width}x{height}\n")
+        sizes.push((width, height))
+      }
+      :grid(width, height) => {
+        text.add("columns {width}\nrows {height}\n")
+        widths.push(width)
+        heights.push(height)
+      }
+      :via(width, height) => text.add("via {width}x{height}\n")
+      :from(width, height) => {
+        text.add("from {width}x{height} visible OK\n")
+        claims.push((text.count("\n"), width, height))
+      }
+      :plain_claim => text.add("once OK\n")
+    }
+  }
+
+  for width in widths { sizes.append(heights.map(height => (width, height))) }
+  unchecked =
+    claims.first_where(((_, width, height)) => sizes.all(each => each.0 < width or each.1 < height))
+  if unchecked is some((number, _, _)) {
+    expect complaint(text).starts_with("{number}: this claim is never checked")
+  } else {
+    expect complaint(text) == "accepted"
+  }
+}
+
 test "the bounds hold every size" (sizes: List<Window>) {
   plan = parse(head + sizes.map(window => "sizes {window}\n").join(""))
   expect sizes.all(window => plan.sizes.has(window) and plan.bounds.has(window))
