@@ -2,7 +2,6 @@
 
 ## Open questions about the spec
 - **What if the tester looks late?** It asks whether the program is at work at its first look once the quiet time is up. That's normally within 5 ms, or 35 ms during output, but later on a machine or with a `--jobs` that holds the tester up. Work that ends in between is missed, which falls short of rule 10. Taking each late look for work would slow down idle programs, which the ticket rules out.
-- **Is it a mistake if a claim's `from` is larger than every size?** It's accepted, and that claim is never checked.
 
 ## Rules that must always hold
 1. A size that wasn't tried to the end is never shown as passing.
@@ -16,12 +15,14 @@
 9. Watching for that changes nothing in the report on a screen that stays still, or changes only in those regions, and takes at most about 1.2 seconds for each try of a size.
 10. If my program is at work when the quiet time is up, its screen is judged no sooner than a whole quiet time after that work, or at the timeout.
 11. All that the report says of a size comes from one whole try of it.
+12. Every claim in a plan that's accepted applies at one of its sizes at least.
 
 ## Other rules
 - No run leaves the range of sizes that the plan gives, since a program may rightly refuse a smaller window. So nothing grows to the smallest size, and nothing shrinks to the largest.
 - If one size has several kinds of trouble, the report lists them all, and the map shows the first of: never settled, the program ended, failed, fresh starts vary.
 - Several sizes count as having run at once if `--jobs` is over 1 and more than one size was asked for.
 - The line on sizes that weren't tried again alone comes after the report. At a terminal, a new try's verdict is shown as it comes, like the first's.
+- A claim that applies at no size is a mistake with `--show` too. Only the first is reported, and only if the plan has no other mistake.
 - The cursor isn't part of the screen, so it isn't compared.
 - The smallest size has the plan's least width and least height, and the largest has the greatest of each, whether or not the plan tries them. Only a `via` line goes beyond them.
 - Growing changes the width and then the height, and shrinking the height and then the width. Each waits for the screen to settle at every step. Rapid resizing swings between the extremes about every 10 ms, and only waits at the end.

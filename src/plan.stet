@@ -27,8 +27,9 @@ pub data Script {
 
 pub type Step = press(tui.Keystroke) | write(Text) | wait_for(Label)
 
-// `source` is the plan's line, for the report. The claim applies to windows that `from` fits in.
-pub data Claim { source: Text, expectation: Expectation, from: Window? = none }
+// `source` is the text of the plan's line, for the report. The claim applies to windows that
+// `from` fits in.
+pub data Claim { line: Int, source: Text, expectation: Expectation, from: Window? = none }
 
 spec fn Claim.lets_off(self, window: Window) -> Bool {
   @from is some(least) and (window.columns < least.columns or window.rows < least.rows)
@@ -80,7 +81,9 @@ pub fn parse(text: Str) -> Plan {
 
   var draft = Draft {}
   for index, line in text.lines() {
-    draft.add_line(line.trim()) catch e { fail PlanError { line: index + 1, message: e.message } }
+    draft.add_line(index + 1, line.trim()) catch e {
+      fail PlanError { line: index + 1, message: e.message }
+    }
   }
 
   draft.finish()
@@ -88,7 +91,7 @@ pub fn parse(text: Str) -> Plan {
 
 fn mistake(message: Str) -> PlanError { PlanError { message } }
 
-fn Draft.add_line(edit self, line: Str) {
+fn Draft.add_line(edit self, number: Int, line: Str) {
   words = shlex.split(line, skip_comments: true) else fail mistake("a quote isn't closed")
   keyword = words.first() else return
   values = words[1..]
@@ -118,10 +121,12 @@ fn Draft.add_line(edit self, line: Str) {
 
       from = parse_window(values[0])
       expectation = parse_expectation(values[1], values[2..])
-      @script.claims.push(Claim { source: line, expectation, from })
+      @script.claims.push(Claim { line: number, source: line, expectation, from })
     }
-    else =>
-      @script.claims.push(Claim { source: line, expectation: parse_expectation(keyword, values) })
+    else => {
+      expectation = parse_expectation(keyword, values)
+      @script.claims.push(Claim { line: number, source: line, expectation })
+    }
   }
 }
 
@@ -138,6 +143,13 @@ fn Draft.finish(take self) -> Plan {
   sizes.dedup()
   if sizes.size < 2 {
     fail mistake("it needs at least two sizes, as in: sizes 40x12 80x24")
+  }
+
+  for rule in @script.claims {
+    if rule.from is some(least) and not sizes.any(window => least.fits_in(window)) {
+      message = "this claim is never checked, since none of the plan's sizes is at least {least}"
+      fail PlanError { line: rule.line, message }
+    }
   }
 
   Plan { command: @command, bounds: bounds_of(sizes), sizes, script: @script }

@@ -43,15 +43,16 @@ test "every kind of line is read" {
     ],
     detours: [[size("200x50"), size("20x5")]],
     claims: [
-      Claim { source: `visible "Save as"`, expectation: :visible("Save as") },
+      Claim { line: 9, source: `visible "Save as"`, expectation: :visible("Save as") },
       Claim {
+        line: 10,
         source: "from 60x1 aligned left Name Town",
         expectation: :aligned(:left, ["Name", "Town"]),
         from: size("60x1"),
       },
-      Claim { source: "centered Settings", expectation: :centered("Settings") },
-      Claim { source: "once OK", expectation: :once("OK") },
-      Claim { source: "absent Error", expectation: :absent("Error") },
+      Claim { line: 11, source: "centered Settings", expectation: :centered("Settings") },
+      Claim { line: 12, source: "once OK", expectation: :once("OK") },
+      Claim { line: 13, source: "absent Error", expectation: :absent("Error") },
     ],
     changeable: [
       Region { rows: Band { first: 1, last: 1 }, columns: Band { first: -8, last: -1 } },
