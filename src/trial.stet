@@ -218,7 +218,8 @@ fn Trial.wait_for(edit self, goal: Goal) -> Screen {
   loop {
     // No finished frame goes by unseen.
     invariant if is_stale { @pane.is_updating() } else { watch.screen == Screen.of(@pane) }
-    invariant if goal is :label(label) { (lack is none) == labels.is_shown(watch.screen, label) }
+
+    // No work is forgotten.
     invariant every Watch.see_state(_, is_working, at) returned _ {
       not is_working or at <= watch.worked_until
     }
