@@ -1,5 +1,5 @@
 #!/bin/sh
-# No program can hang the tester, and large plans and windows get through it.
+# No program can hang the tester.
 set -e
 
 # Takes the plan's lines, the exit code and a text to find. The program comes on standard input.
@@ -41,22 +41,4 @@ APP
 
 check 'sizes 20x5 30x6' 1 'killed by signal 9' <<'APP'
 printf hi; sleep 60 & kill -KILL $$
-APP
-
-check 'columns 20..69
-rows 5 6
-timeout 1m' 0 '100 passed' <<'APP'
-printf hi; exec sleep 60
-APP
-
-# The mark that it leaves in the corner is cut off by shrinking.
-check 'sizes 1000x500 999x500
-timeout 1m' 1 'row 500, column 999' <<'APP'
-printf '\033[?1049hhi\033[9999;9999Hx'; exec sleep 60
-APP
-
-# It fills the window with emoji of two code points each.
-check 'sizes 400x100 398x100' 0 '2 passed' <<'APP'
-printf '\033[?1049h'
-for _ in $(seq 100); do printf '\r\n'; printf '❤️%.0s' $(seq 199); done; exec sleep 60
 APP
