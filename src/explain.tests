@@ -14,8 +14,8 @@ fn run(way: Way, outcome: Outcome) -> Run {
 fn shows(way: Way, output: Str) -> Run { run(way, :settled(draw("10x3", output))) }
 
 fn explained(runs: [Run], lines: Str = "") -> Text {
-  script = plan.parse("run app\nsizes 1x1 10x3\n{lines}").script
-  findings(judge.findings(runs, script), script.changeable).trim_end()
+  scene = plan.parse("run app\nsizes 1x1 10x3\n{lines}").script.scenes[0]
+  findings(judge.findings(runs, scene), scene.changeable).trim_end()
 }
 
 test "differing cells are named and pointed to, once for the routes that share them" {

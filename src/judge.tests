@@ -12,7 +12,7 @@ fn stops(way: Way, cause: Cause) -> Run {
 }
 
 fn judged(runs: [Run], lines: Str = "") -> Verdict {
-  verdict(findings(runs, plan.parse("run app\nsizes 1x1 8x2 9x3\n{lines}").script))
+  verdict(findings(runs, plan.parse("run app\nsizes 1x1 8x2 9x3\n{lines}").script.scenes[0]))
 }
 
 test "a size passes if every route shows what a fresh start does" {

@@ -43,8 +43,8 @@ fn run_route(plan: Plan, route: Route) -> Outcome {
 fn show_screen(plan: Plan, window: Window) -> u8 {
   outcome = run_route(plan, Route { way: :preview, windows: [window] })
   io.write_stdout(match outcome {
-    :settled(screen) => explain.whole(screen, plan.script.changeable)
-    :stopped(stop) => explain.stop(stop, plan.script.changeable)
+    :settled(screen) => explain.whole(screen, plan.script.scenes[0].changeable)
+    :stopped(stop) => explain.stop(stop, plan.script.scenes[0].changeable)
   })
 
   if outcome is :settled(_) { 0 } else { 1 }

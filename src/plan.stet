@@ -17,13 +17,14 @@ pub data Plan {
 
 // What's done and checked at each size.
 pub data Script {
-  steps: List<Step> = [],
+  scenes: List<Scene> = [Scene {}],
   detours: List<List<Window>> = [],
-  claims: List<Claim> = [],
-  changeable: List<Region> = [],
   quiet: Duration = 200ms,
   timeout: Duration = 5s,
-}
+} where not scenes.is_empty()
+
+// What a plan says of one screen: how it's reached, and how it's judged.
+pub data Scene { steps: List<Step> = [], claims: List<Claim> = [], changeable: List<Region> = [] }
 
 pub type Step = press(tui.Keystroke) | write(Text) | wait_for(Label)
 
@@ -74,7 +75,7 @@ pub fn parse(text: Str) -> Plan {
 
   // No claim of the plan's goes unchecked.
   claim if succeeds {
-    every rule in result.script.claims {
+    every scene in result.script.scenes, rule in scene.claims {
       any window in result.sizes { not rule.lets_off(window) }
     }
   }
@@ -99,6 +100,7 @@ fn Draft.add_line(edit self, number: Int, line: Str) {
     fail mistake("expected a keyword and its values, as in: press enter")
   }
 
+  edit scene = @script.scenes[@script.scenes.size - 1]
   match keyword {
     "run" => {
       if not @command.is_empty() { fail mistake("a plan has only one run line") }
@@ -108,10 +110,10 @@ fn Draft.add_line(edit self, number: Int, line: Str) {
     "rows" => for value in values { @rows.append(parse_extents(value)) }
     "sizes" => @sizes.append(values.map(parse_window))
     "via" => @script.detours.push(values.map(parse_window))
-    "press" => @script.steps.append(values.map(value => Step.press(parse_key(value))))
-    "type" => @script.steps.push(:write(only(values)))
-    "wait" => @script.steps.push(:wait_for(parse_label(only(values))))
-    "changeable" => @script.changeable.push(parse_region(values))
+    "press" => scene.steps.append(values.map(value => Step.press(parse_key(value))))
+    "type" => scene.steps.push(:write(only(values)))
+    "wait" => scene.steps.push(:wait_for(parse_label(only(values))))
+    "changeable" => scene.changeable.push(parse_region(values))
     "quiet" => @script.quiet = parse_time(only(values))
     "timeout" => @script.timeout = parse_time(only(values))
     "from" => {
@@ -121,11 +123,11 @@ fn Draft.add_line(edit self, number: Int, line: Str) {
 
       from = parse_window(values[0])
       expectation = parse_expectation(values[1], values[2..])
-      @script.claims.push(Claim { line: number, source: line, expectation, from })
+      scene.claims.push(Claim { line: number, source: line, expectation, from })
     }
     else => {
       expectation = parse_expectation(keyword, values)
-      @script.claims.push(Claim { line: number, source: line, expectation })
+      scene.claims.push(Claim { line: number, source: line, expectation })
     }
   }
 }
@@ -145,14 +147,18 @@ fn Draft.finish(take self) -> Plan {
     fail mistake("it needs at least two sizes, as in: sizes 40x12 80x24")
   }
 
-  for rule in @script.claims {
+  for scene in @script.scenes { scene.check_claims_apply(sizes) }
+
+  Plan { command: @command, bounds: bounds_of(sizes), sizes, script: @script }
+}
+
+fn Scene.check_claims_apply(self, sizes: [Window]) {
+  for rule in @claims {
     if rule.from is some(least) and not sizes.any(window => least.fits_in(window)) {
       message = "this claim is never checked, since none of the plan's sizes is at least {least}"
       fail PlanError { line: rule.line, message }
     }
   }
-
-  Plan { command: @command, bounds: bounds_of(sizes), sizes, script: @script }
 }
 
 fn bounds_of(sizes: [Window]) -> Bounds {

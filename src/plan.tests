@@ -34,14 +34,13 @@ test "every kind of line is read" {
 
   expect plan.command == ["./app", "--title", "My notes"]
   expect plan.bounds == Bounds { smallest: size("40x10"), largest: size("80x24") }
-  expect plan.script == Script {
+  scene = Scene {
     steps: [
       :wait_for("Ready"),
       :press(tui.Keystroke { key: :char('x'), mods: :ctrl }),
       :press(tui.Keystroke { key: :down }),
       :write(":set all"),
     ],
-    detours: [[size("200x50"), size("20x5")]],
     claims: [
       Claim { line: 9, source: `visible "Save as"`, expectation: :visible("Save as") },
       Claim {
@@ -58,6 +57,11 @@ test "every kind of line is read" {
       Region { rows: Band { first: 1, last: 1 }, columns: Band { first: -8, last: -1 } },
       Region { rows: Band { first: -1, last: -1 } },
     ],
+  }
+
+  expect plan.script == Script {
+    scenes: [scene],
+    detours: [[size("200x50"), size("20x5")]],
     quiet: 50ms,
     timeout: 1m,
   }

@@ -3,7 +3,7 @@ import io
 import tasks
 import ./explain
 import ./judge { Run, deserved, is_flawless }
-import ./plan { Plan, Script }
+import ./plan { Plan, Scene }
 import ./program { Interrupted }
 import ./report { Report, Tried }
 import ./routes { Route, routes_to }
@@ -97,8 +97,8 @@ fn announce(window: Window, tried: Tried) { io.print_error("{window} {tried.verd
 
 fn try_size<E>(plan: Plan, window: Window, run_route: fn(Route) -> Outcome fails E) -> Tried {
   // A size is judged on a run of every planned route, and not at all if one was interrupted.
-  claim before assess(runs, script) {
-    script == plan.script
+  claim before assess(runs, scene) {
+    scene == plan.script.scenes[0]
       and runs.map(run => run.route) == routes_to(window, plan.bounds, plan.script.detours)
   }
 
@@ -111,7 +111,7 @@ fn try_size<E>(plan: Plan, window: Window, run_route: fn(Route) -> Outcome fails
   claim if succeeds { last assess returned tried and tried == result }
 
   routes = routes_to(window, plan.bounds, plan.script.detours)
-  assess(routes.map(route => try_route(route, run_route)), plan.script)
+  assess(routes.map(route => try_route(route, run_route)), plan.script.scenes[0])
 }
 
 fn try_route<E>(route: Route, run_route: fn(Route) -> Outcome fails E) -> Run {
@@ -119,20 +119,20 @@ fn try_route<E>(route: Route, run_route: fn(Route) -> Outcome fails E) -> Run {
 }
 
 // The findings are put into words at once, so that a long survey doesn't keep its screens.
-fn assess(runs: [Run], script: Script) -> Tried {
+fn assess(runs: [Run], scene: Scene) -> Tried {
   require not runs.is_empty()
   spec reference = runs[0].outcome
-  claim result.verdict == deserved(runs, reference, script)
+  claim result.verdict == deserved(runs, reference, scene)
   claim (result.verdict == :passed)
-    == every run in runs { is_flawless(run.outcome, reference, script) }
+    == every run in runs { is_flawless(run.outcome, reference, scene) }
   claim (result.fresh == :passed) == every run in runs {
-    if run.route.way.is_fresh { is_flawless(run.outcome, reference, script) }
+    if run.route.way.is_fresh { is_flawless(run.outcome, reference, scene) }
   }
 
-  found = judge.findings(runs, script)
+  found = judge.findings(runs, scene)
   Tried {
     verdict: judge.verdict(found),
     fresh: judge.verdict(found.filter(finding => finding.route.way.is_fresh)),
-    explanation: explain.findings(found, script.changeable),
+    explanation: explain.findings(found, scene.changeable),
   }
 }

@@ -3,8 +3,9 @@ import tasks
 import extra/tui
 import ./compare { Stretch, differences, look_alike }
 import ./labels
-import ./plan { Script }
+import ./plan { Scene, Script }
 import ./program { Ending, Interrupted, Program }
+import ./regions { Region }
 import ./routes { Route }
 import ./screen { Screen }
 import ./settling { Activity, Watch }
@@ -90,9 +91,10 @@ pub fn run(script: Script, route: Route) -> Outcome {
   pane.set_colors(foreground: (229, 229, 229), background: (0, 0, 0))
 
   var trial = Trial { script, pane, last_action: "starting at {start}" }
-  outcome = Outcome.settled(trial.follow(route)) catch Stop(stop) { :stopped(stop) }
+  scene = script.scenes[0]
+  outcome = Outcome.settled(trial.follow(route, scene)) catch Stop(stop) { :stopped(stop) }
   if route.way == :fresh and outcome.seemed_settled() {
-    trial.keep_watching() catch Stop(stop) { return :stopped(stop) }
+    trial.keep_watching(scene.changeable) catch Stop(stop) { return :stopped(stop) }
   }
 
   // Claims read changeable cells too, so it's the screen from before the watch that's judged.
@@ -104,7 +106,7 @@ fn Outcome.seemed_settled(self) -> Bool {
   self is :settled(_) | :stopped(Stop { cause: :label_missing(_), .. })
 }
 
-fn Trial.follow(edit self, route: Route) -> Screen {
+fn Trial.follow(edit self, route: Route, scene: Scene) -> Screen {
   claim if succeeds {
     Program.resize.calls.map(call => call.args.window) == route.windows[1..]
   }
@@ -115,16 +117,16 @@ fn Trial.follow(edit self, route: Route) -> Screen {
   }
 
   claim if succeeds {
-    last Trial.wait_for(_, goal) returned screen and goal is not :label(_) and screen == result
+    last Trial.wait_for(_, goal, _) returned screen and goal is not :label(_) and screen == result
   }
 
-  var screen = @reach_screen()
+  var screen = @reach_screen(scene)
   for at, window in route.windows[1..] {
     @resize(window)
     if route.way == :rapid and at + 2 < route.windows.size {
       @pass_time(rapid_gap)
     } else {
-      screen = @wait_for(:stillness)
+      screen = @wait_for(:stillness, scene.changeable)
     }
   }
 
@@ -133,24 +135,23 @@ fn Trial.follow(edit self, route: Route) -> Screen {
 
 // Each key goes to a settled screen, unless the plan has just waited for a label. That's how a
 // plan gets past a screen that's animated.
-fn Trial.reach_screen(edit self) -> Screen {
+fn Trial.reach_screen(edit self, scene: Scene) -> Screen {
   claim Program.resize never called
   claim if succeeds {
-    last Trial.wait_for(_, goal) returned screen and goal == :content and screen == result
+    last Trial.wait_for(_, goal, _) returned screen and goal == :content and screen == result
   }
 
-  script = @script
-  for at, step in script.steps {
+  for at, step in scene.steps {
     if step is not :wait_for(_) {
       if at == 0 {
-        _ = @wait_for(:content)
-      } else if script.steps[at - 1] is not :wait_for(_) {
-        _ = @wait_for(:stillness)
+        _ = @wait_for(:content, scene.changeable)
+      } else if scene.steps[at - 1] is not :wait_for(_) {
+        _ = @wait_for(:stillness, scene.changeable)
       }
     }
 
     match step {
-      :wait_for(label) => _ = @wait_for(:label(label))
+      :wait_for(label) => _ = @wait_for(:label(label), scene.changeable)
       :press(key) => {
         Program.send(@pane.encode_event(:key(key.key, key.mods), 0, 0))
         @last_action = "pressing {key} at {@window()}"
@@ -162,7 +163,7 @@ fn Trial.reach_screen(edit self) -> Screen {
     }
   }
 
-  @wait_for(:content)
+  @wait_for(:content, scene.changeable)
 }
 
 fn Trial.window(self) -> Window { Window { columns: @pane.columns, rows: @pane.rows } }
@@ -180,13 +181,13 @@ fn Trial.pass_time(edit self, length: Duration) {
 }
 
 // Fails with a Stop if the goal isn't met by the plan's timeout.
-fn Trial.wait_for(edit self, goal: Goal) -> Screen {
-  // The rule for settling gets the plan's own times and regions.
+fn Trial.wait_for(edit self, goal: Goal, changeable: [Region]) -> Screen {
+  // The rule for settling gets the plan's own times, and the screen's regions.
   claim before Watch.progress(_, _, quiet, timeout, _) {
     quiet == (old @script).quiet and timeout == (old @script).timeout
   }
 
-  claim before Watch.see(_, _, changeable, _) { changeable == (old @script).changeable }
+  claim before Watch.see(_, _, regions, _) { regions == changeable }
   claim if succeeds and goal is :label(label) { labels.is_shown(result, label) }
   claim if succeeds and goal is not :label(_) {
     last Watch.progress(watch, _, _, _, _) returned :settled and result == watch.screen
@@ -211,7 +212,7 @@ fn Trial.wait_for(edit self, goal: Goal) -> Screen {
 
   script = @script
   var watch = Watch(Screen.of(@pane)), is_stale = false
-  var lack = unmet(goal, watch.screen, script)
+  var lack = unmet(goal, watch.screen, changeable)
   var whole_at = 0s  // This is when the screen was last seen with no update open.
   start = Clock.monotonic()
   @frame_start = none
@@ -235,8 +236,8 @@ fn Trial.wait_for(edit self, goal: Goal) -> Screen {
 
     if @read_frame() { is_stale = true }
     if is_stale and not @pane.is_updating() {
-      watch.see(Screen.of(@pane), script.changeable, Clock.monotonic() - start)
-      lack = unmet(goal, watch.screen, script)
+      watch.see(Screen.of(@pane), changeable, Clock.monotonic() - start)
+      lack = unmet(goal, watch.screen, changeable)
       is_stale = false
     }
 
@@ -259,15 +260,16 @@ fn Trial.wait_for(edit self, goal: Goal) -> Screen {
 }
 
 // Fails with a Stop if a screen that has just seemed settled changes before its stillness lasts.
-fn Trial.keep_watching(edit self) {
-  spec regions = (old @script).changeable
-
+fn Trial.keep_watching(edit self, changeable: [Region]) {
   // It never reads on past a finished frame that differs, and never ends well on one.
   claim before Trial.read_frame(trial) {
-    trial.pane.is_updating() or look_alike(Screen.of(old @pane), Screen.of(trial.pane), regions)
+    trial.pane.is_updating() or look_alike(Screen.of(old @pane), Screen.of(trial.pane), changeable)
   }
 
-  claim if succeeds { look_alike(Screen.of(old @pane), Screen.of(@pane), regions) }
+  claim if succeeds {
+    look_alike(Screen.of(old @pane), Screen.of(@pane), changeable)
+  }
+
   claim never fails Stop { cause: :label_missing(_), .. }
 
   // It goes on for as long as the vigil says, and no longer.
@@ -285,7 +287,7 @@ fn Trial.keep_watching(edit self) {
     invariant if vigil.is_in_doubt {
       @pane.is_updating()
     } else {
-      look_alike(vigil.settled, Screen.of(@pane), regions)
+      look_alike(vigil.settled, Screen.of(@pane), changeable)
     }
 
     match vigil.standing(still_for, @script.timeout) {
@@ -298,7 +300,7 @@ fn Trial.keep_watching(edit self) {
     still_for = @still_for + (Clock.monotonic() - start)
     if not @read_frame() { continue }
 
-    cells = vigil.see(Screen.of(@pane), @pane.is_updating(), @script.changeable)
+    cells = vigil.see(Screen.of(@pane), @pane.is_updating(), changeable)
     if not cells.is_empty() {
       changed = @stop(:changed_late(cells))
       @pass_time(exit_gap)
@@ -308,7 +310,7 @@ fn Trial.keep_watching(edit self) {
 }
 
 // Returns what the screen lacks, apart from being still.
-fn unmet(goal: Goal, screen: Screen, script: Script) -> Cause? {
+fn unmet(goal: Goal, screen: Screen, changeable: [Region]) -> Cause? {
   claim if goal is :label(label) { (result is none) == labels.is_shown(screen, label) }
 
   match goal {
@@ -320,7 +322,7 @@ fn unmet(goal: Goal, screen: Screen, script: Script) -> Cause? {
     }
     :content => {
       blank = Screen.of(tui.Pane.new(screen.window.columns, screen.window.rows, 0))
-      drawn = differences(screen, blank, script.changeable)
+      drawn = differences(screen, blank, changeable)
       if drawn.is_empty() { :blank } else { none }
     }
   }
