@@ -23,8 +23,14 @@ pub data Script {
   timeout: Duration = 5s,
 } where not scenes.is_empty()
 
-// What a plan says of one screen: how it's reached, and how it's judged.
-pub data Scene { steps: List<Step> = [], claims: List<Claim> = [], changeable: List<Region> = [] }
+// What a plan says of one screen: how it's reached, and how it's judged. Each but the first has a
+// name, and its `changeable` includes the first one's regions.
+pub data Scene {
+  name: Text? = none,
+  steps: List<Step> = [],
+  claims: List<Claim> = [],
+  changeable: List<Region> = [],
+}
 
 pub type Step = press(tui.Keystroke) | write(Text) | wait_for(Label)
 
@@ -50,12 +56,14 @@ pub fn Claim.breach(self, screen: Screen) -> Breach? {
 // `line` is none if the plan as a whole is at fault.
 pub data PlanError { line: Int? = none, message: Text }
 
+// `then_line` is the number of the line that began the latest screen, unless that's the first.
 type Draft {
   command: List<Text> = [],
   columns: List<Extent> = [],
   rows: List<Extent> = [],
   sizes: List<Window> = [],
   script: Script = Script {},
+  then_line: Int? = none,
 }
 
 // The bounds have the least and the greatest of the sizes' widths and heights.
@@ -83,7 +91,7 @@ pub fn parse(text: Str) -> Plan {
   var draft = Draft {}
   for index, line in text.lines() {
     draft.add_line(index + 1, line.trim()) catch e {
-      fail PlanError { line: index + 1, message: e.message }
+      fail PlanError { line: e.line else (index + 1), message: e.message }
     }
   }
 
@@ -96,6 +104,7 @@ fn Draft.add_line(edit self, number: Int, line: Str) {
   words = shlex.split(line, skip_comments: true) else fail mistake("a quote isn't closed")
   keyword = words.first() else return
   values = words[1..]
+  if keyword == "then" { return @begin_scene(number, values) }
   if values.is_empty() {
     fail mistake("expected a keyword and its values, as in: press enter")
   }
@@ -132,7 +141,30 @@ fn Draft.add_line(edit self, number: Int, line: Str) {
   }
 }
 
+fn Draft.begin_scene(edit self, number: Int, values: [Text]) {
+  @end_scene()
+  [name] = values else fail mistake("expected one name, in quotes if it has spaces")
+  if name.is_empty() { fail mistake("a screen's name can't be empty") }
+  if name.chars.any(char => char.is_unsafe_to_print()) {
+    fail mistake("a screen's name can't have a tab or another control character")
+  }
+
+  if @script.scenes.any(scene => scene.name == name) {
+    fail mistake("an earlier screen is named {name} too")
+  }
+
+  @script.scenes.push(Scene { name, changeable: @script.scenes[0].changeable })
+  @then_line = number
+}
+
+fn Draft.end_scene(self) {
+  if @then_line is some(line) and @script.scenes[@script.scenes.size - 1].steps.is_empty() {
+    fail PlanError { line, message: "this screen needs a press, type or wait line to reach it" }
+  }
+}
+
 fn Draft.finish(take self) -> Plan {
+  @end_scene()
   if @command.is_empty() {
     fail mistake("it needs a run line, as in: run vim notes.txt")
   }

@@ -67,6 +67,64 @@ test "every kind of line is read" {
   }
 }
 
+test "keys, claims and regions belong to their screen, and other lines to the whole plan" {
+  plan = parse("""
+    once Files
+    changeable rows 1
+    then "Help box"
+    changeable rows 2
+    run app
+    type ?
+    visible Help
+    quiet 50ms
+    then Menu  # This has the first screen's region, but not the help box's.
+    sizes 40x10 80x24
+    via 20x5
+    wait Menu
+    timeout 1m
+    """)
+
+  (top, second) = (parse_region(["rows", "1"]), parse_region(["rows", "2"]))
+  expect plan.command == ["app"] and plan.sizes == [size("40x10"), size("80x24")]
+  expect plan.script == Script {
+    scenes: [
+      Scene {
+        claims: [Claim { line: 1, source: "once Files", expectation: :once("Files") }],
+        changeable: [top],
+      },
+      Scene {
+        name: "Help box",
+        steps: [:write("?")],
+        claims: [Claim { line: 7, source: "visible Help", expectation: :visible("Help") }],
+        changeable: [top, second],
+      },
+      Scene { name: "Menu", steps: [:wait_for("Menu")], changeable: [top] },
+    ],
+    detours: [[size("20x5")]],
+    quiet: 50ms,
+    timeout: 1m,
+  }
+}
+
+test "a further screen needs one printable name of its own" {
+  expect complaint("{head}{each("then", "then Help box", "then # Help")}\npress a")
+    == "3: expected one name, in quotes if it has spaces"
+  expect complaint("{head}then ''\npress a") == "3: a screen's name can't be empty"
+  expect complaint("{head}then {each("'a\tb'", `$'a\nb'`, "\u{1b}[2J", "a\u{9b}")}\npress a")
+    == "3: a screen's name can't have a tab or another control character"
+  expect complaint("{head}then Menu\npress a\nthen menu\npress b\nthen 'Menu'\npress c")
+    == "7: an earlier screen is named Menu too"
+}
+
+test "a further screen needs a key or a wait of its own" {
+  rest =
+    each("", "visible Menu", "changeable rows 1", "from 99x1 once OK", "then B\npress b", "then")
+  expect complaint("{head}press a\nthen Menu\n{rest}")
+    == "4: this screen needs a press, type or wait line to reach it"
+  expect complaint("{head}then Menu\n{each("press a", "type a", "wait a")}") == "accepted"
+  expect complaint("{head}then Menu\npres a") == "4: unknown keyword pres"
+}
+
 test "sizes are every width at every height, and any others, once each" {
   expect sizes_of("columns 80 40\nrows 24 10\nsizes 132x43 80x24")
     == "40x10 80x10 40x24 80x24 132x43"
@@ -120,7 +178,14 @@ test "a plan that can't test anything is refused" {
 
 // Few values, so that a claim's size is often just at the edge of the plan's.
 type Side = Int where 1 <= it <= 5
-type Line = sizes(Side, Side) | grid(Side, Side) | via(Side, Side) | from(Side, Side) | plain_claim
+
+type Line =
+  | sizes(Side, Side)
+  | grid(Side, Side)
+  | via(Side, Side)
+  | from(Side, Side)
+  | plain_claim
+  | further_screen
 
 test "a plan is refused just if a claim applies at none of its sizes, with that claim's line" (
   lines: List<Line>,
@@ -144,6 +209,7 @@ test "a plan is refused just if a claim applies at none of its sizes, with that 
         claims.push((text.count("\n"), width, height))
       }
       :plain_claim => text.add("once OK\n")
+      :further_screen => text.add("then {text.size}\npress a\n")
     }
   }
 
