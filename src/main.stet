@@ -17,7 +17,7 @@ data Options {
   plan: cli.File,
   jobs: Jobs = 1,      // how many copies of the program may run at once
   only: List<Window>,  // try just this one of the plan's sizes, such as 80x24
-  show: Window?,       // print the screen that the plan reaches at this size, and test nothing
+  show: Window?,       // print the screens that the plan reaches at this size, and test nothing
 } where show is none or only.is_empty(), "--show and --only can't be used together"
 
 type Jobs = Int where it >= 1, "has to be at least 1"
@@ -26,28 +26,34 @@ Options is cli.Cli {
   plan as "PLAN", jobs as "-j --jobs N", only as "--only SIZE", show as "--show SIZE"
 }
 
-fn run_route(plan: Plan, route: Route) -> Outcome {
+fn run_route(plan: Plan, route: Route) -> List<Outcome> {
   claim before Pty.start(command, window) { command == plan.command and window == route.windows[0] }
   claim after Pty.start returned _ { Pty.close called }
 
   var terminal = Pty.start(plan.command, route.windows[0])
-  outcome = with Program = edit terminal { trial.run(plan.script, route) } catch e {
+  outcomes = with Program = edit terminal { trial.run(plan.script, route) } catch e {
     terminal.close()
     fail e
   }
 
   terminal.close()
-  outcome
+  outcomes
 }
 
-fn show_screen(plan: Plan, window: Window) -> u8 {
-  outcome = run_route(plan, Route { way: :preview, windows: [window] })
-  io.write_stdout(match outcome {
-    :settled(screen) => explain.whole(screen, plan.script.scenes[0].changeable)
-    :stopped(stop) => explain.stop(stop, plan.script.scenes[0].changeable)
-  })
+fn show_screens(plan: Plan, window: Window) -> u8 {
+  outcomes = run_route(plan, Route { way: :preview, windows: [window] })
+  var text = ""
+  for at, outcome in outcomes {
+    scene = plan.script.scenes[at]
+    if scene.name is some(name) { text.add("then {name}\n") }
+    text.add(match outcome {
+      :settled(screen) => explain.whole(screen, scene.changeable)
+      :stopped(stop) => explain.stop(stop, scene.changeable)
+    })
+  }
 
-  if outcome is :settled(_) { 0 } else { 1 }
+  io.write_stdout(text)
+  if outcomes.all(outcome => outcome is :settled(_)) { 0 } else { 1 }
 }
 
 spec fn has_passed_all(report: Report, sizes: [Window]) -> Bool {
@@ -89,7 +95,7 @@ fn run(options: Options) -> u8 {
   {
     plan = plan.parse(io.read_text(options.plan.path()))
     if options.show is some(window) {
-      show_screen(plan, window)
+      show_screens(plan, window)
     } else {
       test_sizes(plan, options.only, options.jobs)
     }

@@ -304,6 +304,42 @@ test "a screen that can't be shown is explained, with exit code 1" {
     """)
 }
 
+// Shows `first`, and then each of the `later` screens once its key has come.
+fn pages(first: Str, later: [(Str, Str)]) -> Script {
+  var app = Script { steps: [:stdout("\u{1b}[?1049h{first}")] }
+  for (key, screen) in later {
+    app.steps.append([:read_until(key), :stdout("\u{1b}[2J\u{1b}[H{screen}")])
+  }
+
+  app.steps.push(:sleep(1h))
+  app
+}
+
+test "every screen is shown in order, with its own regions" {
+  lines =
+    "then 'Page 2'\npress space\nchangeable rows 1 columns 1\nthen 'Page 4'\npress space space"
+  app = pages("line 1.", [(" ", "line 4."), (" ", "line 7."), (" ", "line 10.")])
+  expect_report(app, lines, "--show 12x3", 0, """
+              1 |line 1.     |
+    then Page 2
+              1 |░ine 4.     |
+    then Page 4
+              1 |line 10.    |
+
+    """)
+}
+
+test "showing stops at a screen that isn't reached" {
+  lines = "then Menu\npress m\nwait Export\nthen Never\npress x"
+  expect_report(pages("Files", [("m", "Menu")]), lines, "--show 12x3", 1, """
+              1 |Files       |
+    then Menu
+        "Export" never appeared after pressing m at 12x3
+              1 |Menu        |
+
+    """)
+}
+
 test "a command that can't start is reported with exit code 2" {
   with_plans(() => {
     Exec.register("app", Script { runnable: false })

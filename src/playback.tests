@@ -16,7 +16,7 @@ pub data Spell { from: Duration, until: Duration }
 
 pub fn Spell.has(self, at: Duration) -> Bool { @from <= at < @until }
 
-// `inputs` has what was sent to the program, and when.
+// `inputs` and `resizes` have what was done to the program, and when.
 pub type Playback {
   cues: List<Cue>,
   start: MonotonicTime,
@@ -24,6 +24,7 @@ pub type Playback {
   stall: Stall?,
   work: List<Spell>,
   pub readonly inputs: List<(Text, Duration)> = [],
+  pub readonly resizes: List<(Window, Duration)> = [],
 }
 
 // One that's busy never sleeps, as far as Linux can tell.
@@ -57,7 +58,7 @@ pub Playback is Program {
     @inputs.push((input.utf8_lossy(), Clock.monotonic() - @start))
   }
 
-  fn resize(self, _window: Window) {}
+  fn resize(edit self, window: Window) { @resizes.push((window, Clock.monotonic() - @start)) }
 
   fn is_working(self) -> Program.is_working {
     :ok(@is_busy or @work.any(spell => spell.has(Clock.monotonic() - @start)))

@@ -23,7 +23,7 @@ pub fn run<E>(
   sizes: [Window],
   jobs: Int,
   shows_progress: Bool,
-  run_route: concurrent fn(Route) -> Outcome fails E | Interrupted,
+  run_route: concurrent fn(Route) -> List<Outcome> fails E | Interrupted,
 ) -> Report {
   claim if succeeds { result.planned == plan.sizes }
 
@@ -56,7 +56,7 @@ fn retry_alone<E>(
   edit report: Report,
   plan: Plan,
   shows_progress: Bool,
-  run_route: fn(Route) -> Outcome fails E | Interrupted,
+  run_route: fn(Route) -> List<Outcome> fails E | Interrupted,
 ) {
   claim report.planned == old report.planned
 
@@ -95,7 +95,7 @@ fn retry_alone<E>(
 
 fn announce(window: Window, tried: Tried) { io.print_error("{window} {tried.verdict.word}") }
 
-fn try_size<E>(plan: Plan, window: Window, run_route: fn(Route) -> Outcome fails E) -> Tried {
+fn try_size<E>(plan: Plan, window: Window, run_route: fn(Route) -> List<Outcome> fails E) -> Tried {
   // A size is judged on a run of every planned route, and not at all if one was interrupted.
   claim before assess(runs, scene) {
     scene == plan.script.scenes[0]
@@ -114,8 +114,8 @@ fn try_size<E>(plan: Plan, window: Window, run_route: fn(Route) -> Outcome fails
   assess(routes.map(route => try_route(route, run_route)), plan.script.scenes[0])
 }
 
-fn try_route<E>(route: Route, run_route: fn(Route) -> Outcome fails E) -> Run {
-  Run { route, outcome: run_route(route) }
+fn try_route<E>(route: Route, run_route: fn(Route) -> List<Outcome> fails E) -> Run {
+  Run { route, outcome: run_route(route)[0] }
 }
 
 // The findings are put into words at once, so that a long survey doesn't keep its screens.

@@ -130,7 +130,7 @@ fn expect_retries(fates: [Fate], jobs: Jobs, limit: Duration) {
         try_number = Tries.begin(route)
         if tasks.sleep(10ms) is not :woke { fail Interrupted {} }
         Tries.finish(route)
-        staged(route, fate_of[route.target()].verdict(try_number), try_number)
+        [staged(route, fate_of[route.target()].verdict(try_number), try_number)]
       }),
     )
 
@@ -153,7 +153,8 @@ fn expect_retries(fates: [Fate], jobs: Jobs, limit: Duration) {
 
   for window in parsed.sizes {
     tries = log.finished.count(each => each == window)
-    latest = try_size(parsed, window, route => staged(route, fate_of[window].verdict(tries), tries))
+    latest =
+      try_size(parsed, window, route => [staged(route, fate_of[window].verdict(tries), tries)])
     expect report.tried.get(window) == if tries > 0 { some(latest) } else { none }
   }
 

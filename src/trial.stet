@@ -1,4 +1,4 @@
-// Takes one running program through the plan's keys and one route, and waits for its screen.
+// Takes one running program through one route and the plan's keys, and waits for each screen.
 import tasks
 import extra/tui
 import ./compare { Stretch, differences, look_alike }
@@ -65,8 +65,36 @@ type Trial {
   unshown: List<u8> = [],
 }
 
+// Whether there's an outcome for each of the plan's screens, as far as one that stopped the run.
+pub fn is_whole(outcomes: [Outcome], script: Script) -> Bool {
+  1 <= outcomes.size <= script.scenes.size
+    and outcomes[..outcomes.size - 1].all(outcome => outcome is :settled(_))
+    and (outcomes.size == script.scenes.size or outcomes[outcomes.size - 1] is :stopped(_))
+}
+
 // The program has to have just started, in the route's first window.
-pub fn run(script: Script, route: Route) -> Outcome {
+pub fn run(script: Script, route: Route) -> List<Outcome> {
+  claim if succeeds { is_whole(result, script) }
+
+  start = route.windows[0]
+
+  // With no scrollback, a window that grows has nothing to bring back from above.
+  var pane = tui.Pane.new(start.columns, start.rows, max_scrollback_lines: 0)
+  pane.set_colors(foreground: (229, 229, 229), background: (0, 0, 0))
+
+  var trial = Trial { script, pane, last_action: "starting at {start}" }
+  var outcomes = List<Outcome>()
+  for at, scene in script.scenes {
+    outcomes.push(trial.visit(route, scene, is_first: at == 0))
+    if outcomes[at] is :stopped(_) { break }
+  }
+
+  outcomes
+}
+
+// A further screen's first key needs no wait, since the screen before it has just settled. That
+// one may still be moving in its own changeable regions, which this one's wait wouldn't allow.
+fn Trial.visit(edit self, route: Route, scene: Scene, is_first: Bool) -> Outcome {
   // The first fresh start can't pass or fail without being watched, and no other run is watched.
   claim if succeeds and route.way == :fresh {
     if result is :settled(_) | :stopped(Stop { cause: :label_missing(_), .. }) {
@@ -79,22 +107,20 @@ pub fn run(script: Script, route: Route) -> Outcome {
   // Unless the watch finds something, the outcome is just what it would be without it.
   claim if succeeds and Trial.keep_watching never failed {
     match result {
-      :settled(screen) => last Trial.follow returned reached and reached == screen
-      :stopped(_) => Trial.follow failed _
+      :settled(screen) if is_first => last Trial.follow returned reached and reached == screen
+      :settled(screen) => last Trial.reach_screen returned reached and reached == screen
+      :stopped(_) => Trial.follow failed _ or Trial.reach_screen failed _
     }
   }
 
-  start = route.windows[0]
+  outcome = {
+    Outcome.settled(if is_first { @follow(route, scene) } else { @reach_screen(scene) })
+  } catch Stop(stop) {
+    :stopped(stop)
+  }
 
-  // With no scrollback, a window that grows has nothing to bring back from above.
-  var pane = tui.Pane.new(start.columns, start.rows, max_scrollback_lines: 0)
-  pane.set_colors(foreground: (229, 229, 229), background: (0, 0, 0))
-
-  var trial = Trial { script, pane, last_action: "starting at {start}" }
-  scene = script.scenes[0]
-  outcome = Outcome.settled(trial.follow(route, scene)) catch Stop(stop) { :stopped(stop) }
   if route.way == :fresh and outcome.seemed_settled() {
-    trial.keep_watching(scene.changeable) catch Stop(stop) { return :stopped(stop) }
+    @keep_watching(scene.changeable) catch Stop(stop) { return :stopped(stop) }
   }
 
   // Claims read changeable cells too, so it's the screen from before the watch that's judged.
@@ -106,6 +132,7 @@ fn Outcome.seemed_settled(self) -> Bool {
   self is :settled(_) | :stopped(Stop { cause: :label_missing(_), .. })
 }
 
+// Reaches the first screen, and then resizes it.
 fn Trial.follow(edit self, route: Route, scene: Scene) -> Screen {
   claim if succeeds {
     Program.resize.calls.map(call => call.args.window) == route.windows[1..]
@@ -118,6 +145,10 @@ fn Trial.follow(edit self, route: Route, scene: Scene) -> Screen {
 
   claim if succeeds {
     last Trial.wait_for(_, goal, _) returned screen and goal is not :label(_) and screen == result
+  }
+
+  if scene.steps.first() is some(:press(_) | :write(_)) {
+    _ = @wait_for(:content, scene.changeable)
   }
 
   var screen = @reach_screen(scene)
@@ -134,7 +165,7 @@ fn Trial.follow(edit self, route: Route, scene: Scene) -> Screen {
 }
 
 // Each key goes to a settled screen, unless the plan has just waited for a label. That's how a
-// plan gets past a screen that's animated.
+// plan gets past a screen that's animated. It's the caller that waits before a first key.
 fn Trial.reach_screen(edit self, scene: Scene) -> Screen {
   claim Program.resize never called
   claim if succeeds {
@@ -142,12 +173,8 @@ fn Trial.reach_screen(edit self, scene: Scene) -> Screen {
   }
 
   for at, step in scene.steps {
-    if step is not :wait_for(_) {
-      if at == 0 {
-        _ = @wait_for(:content, scene.changeable)
-      } else if scene.steps[at - 1] is not :wait_for(_) {
-        _ = @wait_for(:stillness, scene.changeable)
-      }
+    if at > 0 and step is not :wait_for(_) and scene.steps[at - 1] is not :wait_for(_) {
+      _ = @wait_for(:stillness, scene.changeable)
     }
 
     match step {

@@ -8,12 +8,14 @@ import ./playback { Cue, Playback, Spell, Stall, prints }
 import ./program { Interrupted }
 import ./routes { Way }
 
-// Returns the screen's rows, or why there's none to judge.
-fn summary(result: Outcome) -> Text {
-  match result {
-    :settled(screen) => screen.lines.map(line => copy text_of(line).trim_end()).join("|")
-    :stopped(stop) => "{stop.cause} after {stop.after}"
-  }
+// Returns each screen's rows, or why there's none to judge.
+fn summary(outcomes: [Outcome]) -> Text {
+  outcomes
+    .map(result => match result {
+      :settled(screen) => screen.lines.map(line => copy text_of(line).trim_end()).join("|")
+      :stopped(stop) => "{stop.cause} after {stop.after}"
+    })
+    .join(" then ")
 }
 
 fn outcome(flaw: Flaw, sizes: Str, lines: Str = "", way: Way = :detour) -> Text {
@@ -190,7 +192,7 @@ test "a query within an update is answered, and last words there are kept" {
 
   with Program = Playback(cues) {
     result = run(Script {}, Route { way: :preview, windows: [size("8x1")] })
-    expect result is :stopped(stop) and stop.screen.row_text(1) == "AppOops "
+    expect result is [:stopped(stop)] and stop.screen.row_text(1) == "AppOops "
     expect Program.send.calls.map(call => call.args.input.utf8_lossy()) == ["\u{1b}[1;4R"]
   }
 }
@@ -218,6 +220,84 @@ test "each key waits until the screen has been drawn and has been still for the 
   expect playback.inputs.map(input => input.0) == ["a", "b"]
   expect 1200ms <= playback.inputs[0].1 < 1250ms
   expect 1650ms <= playback.inputs[1].1 < 1700ms
+}
+
+test "further screens are reached in order, after the resizing" {
+  expect outcome(:sound, "20x2 12x2", "press a\nthen B\npress b\nthen C\ntype cd", each(Way.all))
+    == "App a|        Quit then App ab|        Quit then App abcd|        Quit"
+}
+
+test "a screen that isn't reached ends the run, and the earlier ones are kept" {
+  expect outcome(:sound, "9x2 8x2", "then B\npress b\nwait Help\nthen C\npress c")
+    == "App|    Quit then label_missing(\"Help\") after pressing b at 8x2"
+  expect outcome(:crashes_when_narrow, "20x2 8x2", "then B\npress b")
+    == "ended(killed(11)) after resizing to 8x2"
+  expect outcome(:sound, "8x2", "then B\npress b\nchangeable rows 1..2\nthen C\npress c")
+    == "App|    Quit then blank after pressing b at 8x2"
+}
+
+test "a screen's own region holds from its first key, and until the next screen's" {
+  lines = "timeout 1s\nthen A\npress a\nchangeable columns 4\nthen B\npress b"
+
+  // The keys come at about 200 and 400 ms, and the fourth cell moves from 250 ms on.
+  ticks = List.filled_by(30, at => prints(250ms + 100ms * at, "\rApp{at % 2}"))
+  expect played(ticks[..3] + [prints(500ms, "\rDone")], lines, :preview).0
+    == "App then App1 then Done"
+  expect played(ticks, lines, :preview).0
+    == "App then App1 then restless([Stretch \{ row: 1, columns: 4 }]) after pressing b at 8x1"
+  expect played(ticks, lines, :fresh).0 == changed_late
+}
+
+test "a screen that a resize has left blank gets the next one's keys" {
+  script = plan.parse("run app\nsizes 1x1 2x2\nthen B\npress b").script
+  cues = [prints(0s, "App"), prints(250ms, "\u{1b}[2J"), prints(500ms, "\rB")]
+  route = Route { way: :shrink, windows: [size("9x1"), size("8x1")] }
+  expect summary(with Program = Playback(cues) { run(script, route) }) == " then B"
+}
+
+test "a fresh start is watched at every screen before the next one's keys, and no other run is" {
+  sim.set_max_delay(0ms)
+  script = plan.parse("run app\nsizes 1x1 2x2\nthen A\npress a\nthen B\npress b").script
+  way = each(Way.all)
+  var playback = Playback([prints(0s, "App")])
+  start = Clock.monotonic()
+  _ = with Program = edit playback { run(script, Route { way, windows: [size("8x1")] }) }
+  times = playback.inputs.map(input => input.1) + [Clock.monotonic() - start]
+  expect times.size == 3
+  for at, time in times {
+    least = (if way == :fresh { 1200ms } else { 200ms }) * (at + 1)
+    expect least <= time < least + 50ms
+  }
+}
+
+test "a change or an ending during a watch is that screen's" {
+  lines = "then A\npress a\nthen B\npress b"
+  expect played([prints(2s, "1")], lines).0
+    == "App then changed_late([Stretch \{ row: 1, columns: 4 }]) after pressing a at 8x1"
+  expect played([Cue { at: 2s, heard: :ended(:exited(1)) }], lines).0
+    == "App then ended(exited(1)) after pressing a at 8x1"
+}
+
+test "further keys only come once the last resize has settled, however the program answers it" (
+  way: Way,
+  resizes: Steps,
+  routine: Routine,
+) {
+  sim.set_max_delay(0ms)
+  lines = "run app\nsizes 1x1 2x2\nquiet 225ms\ntimeout 990ms"
+  route = Route { way, windows: List.filled_by(resizes + 1, at => size("{8 + at}x1")) }
+  var idle = Playback([prints(0s, "App")])
+  _ = with Program = edit idle { run(plan.parse(lines).script, route) }
+  resized_at = idle.resizes[resizes - 1].1
+
+  (cues, work) = perform(routine, resized_at)
+  var playback = Playback([prints(0s, "App")] + cues, work: work)
+  _ = with Program = edit playback { run(plan.parse("{lines}\nthen A\npress a").script, route) }
+  expect playback.resizes == idle.resizes
+
+  (end, has_settled) = deserved_end(routine, 225ms, 990ms)
+  expect playback.inputs.all(input => has_settled and input.1 >= resized_at + end)
+  if has_settled and way != :fresh { expect playback.inputs.size == 1 }
 }
 
 // This counts in steps of 50 ms.
