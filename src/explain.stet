@@ -2,6 +2,7 @@
 import extra/tui
 import ./compare { Stretch }
 import ./judge { Difference, Finding, Problem, is_unrepeatable }
+import ./plan { Scene }
 import ./regions { Region, is_changeable }
 import ./routes { Route }
 import ./screen { Screen }
@@ -9,8 +10,16 @@ import ./trial { Stop }
 
 const changeable_mark = "░"
 
+// Words the findings on one screen. Those on a further screen are indented under its name.
+pub fn section(found: [Finding], scene: Scene) -> Text {
+  text = findings(found, scene.changeable)
+  name = scene.name else return text
+  if found.is_empty() { return "" }
+  "  then {name}\n  {text.trim_suffix("\n").replace("\n", "\n  ")}\n"
+}
+
 // Routes that led to the same problem share one explanation.
-pub fn findings(found: [Finding], changeable: [Region]) -> Text {
+fn findings(found: [Finding], changeable: [Region]) -> Text {
   hides_resizing = is_unrepeatable(found)
   var routes_by_problem = Map<Text, List<Text>>()
   for Finding { route, problem } in found {

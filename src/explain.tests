@@ -8,14 +8,14 @@ import ./window { Window }
 
 fn run(way: Way, outcome: Outcome) -> Run {
   windows: List<Window> = if way.is_fresh { [size("10x3")] } else { [size("5x2"), size("10x3")] }
-  Run { route: Route { way, windows }, outcome }
+  Run { route: Route { way, windows }, outcomes: [outcome] }
 }
 
 fn shows(way: Way, output: Str) -> Run { run(way, :settled(draw("10x3", output))) }
 
 fn explained(runs: [Run], lines: Str = "") -> Text {
   scene = plan.parse("run app\nsizes 1x1 10x3\n{lines}").script.scenes[0]
-  findings(judge.findings(runs, scene), scene.changeable).trim_end()
+  findings(judge.findings(runs, 0, scene), scene.changeable).trim_end()
 }
 
 test "differing cells are named and pointed to, once for the routes that share them" {

@@ -1,12 +1,13 @@
-// Turns the runs at one size into findings, and the findings into a verdict.
+// Turns the runs at one size into findings on each screen, and the findings into a verdict.
 import ./compare { Stretch, differences, look_alike, names_exactly }
 import ./labels { Breach }
-import ./plan { Claim, Scene }
+import ./plan { Claim, Scene, Script }
 import ./routes { Route }
 import ./screen { Screen }
 import ./trial { Outcome, Stop }
 
-pub data Run { route: Route, outcome: Outcome }
+// `outcomes` follows the plan's screens, and ends early if the run was stopped.
+pub data Run { route: Route, outcomes: List<Outcome> }
 
 pub data Finding { route: Route, problem: Problem }
 
@@ -14,7 +15,7 @@ pub type Problem = stopped(Stop) | differs(Difference) | breaks(Claim, Breach, S
 
 pub data Difference { fresh: Screen, other: Screen, cells: List<Stretch> }
 
-// A size gets the first of these that any of its findings calls for.
+// A size gets the first of these that any of its findings calls for, on any screen.
 pub table Verdict | word: Str   | meaning: Str {
   unsettled       | "UNSETTLED" | "never settled"
   ended           | "ENDED"     | "ended the program"
@@ -28,21 +29,33 @@ spec fn keeps_claims(screen: Screen, scene: Scene) -> Bool {
 }
 
 // With no fresh screen to compare with, only the claims can be checked.
-pub spec fn is_flawless(outcome: Outcome, fresh: Outcome, scene: Scene) -> Bool {
+spec fn is_flawless(outcome: Outcome, fresh: read Outcome?, scene: Scene) -> Bool {
   outcome is :settled(screen)
     and keeps_claims(screen, scene)
-    and if fresh is :settled(reference) {
+    and if fresh is some(:settled(reference)) {
       look_alike(reference, screen, scene.changeable)
     } else {
       true
     }
 }
 
+// Whether a run reached every screen of the plan, and each was as it should be.
+pub spec fn Run.passes(self, fresh: Run, script: Script) -> Bool {
+  every at, scene in script.scenes {
+    at < @outcomes.size and is_flawless(@outcomes[at], fresh.outcomes.get(at), scene)
+  }
+}
+
 // Whether this really went wrong in a run.
-spec fn is_problem_of(problem: Problem, outcome: Outcome, fresh: Outcome, scene: Scene) -> Bool {
+spec fn is_problem_of(
+  problem: Problem,
+  outcome: Outcome,
+  fresh: read Outcome?,
+  scene: Scene,
+) -> Bool {
   match problem {
     :stopped(stop) => outcome is :stopped(actual) and actual == stop
-    :differs(found) => fresh is :settled(reference)
+    :differs(found) => fresh is some(:settled(reference))
       and outcome is :settled(screen)
       and is_difference(found, reference, screen, scene)
     :breaks(rule, _, shown) => outcome is :settled(screen)
@@ -59,25 +72,30 @@ spec fn is_difference(found: Difference, fresh: Screen, other: Screen, scene: Sc
     and names_exactly(found.cells, fresh, other, scene.changeable)
 }
 
-spec fn departs(outcome: Outcome, fresh: Outcome, scene: Scene) -> Bool {
-  fresh is :settled(reference)
+spec fn departs(outcome: Outcome, fresh: read Outcome?, scene: Scene) -> Bool {
+  fresh is some(:settled(reference))
     and outcome is :settled(screen)
     and not look_alike(reference, screen, scene.changeable)
 }
 
-// `runs` begins with the fresh start.
-pub fn findings(runs: [Run], scene: Scene) -> List<Finding> {
+// Judges one screen, which is at `at` among the plan's. `runs` begins with the fresh start.
+// Nothing is said of a run that was stopped on an earlier screen.
+pub fn findings(runs: [Run], at: Size, scene: Scene) -> List<Finding> {
   require not runs.is_empty()
-  claim result.is_empty() == every run in runs { is_flawless(run.outcome, runs[0].outcome, scene) }
+  spec reference = runs[0].outcomes.get(at)
+  claim result.is_empty() == every run in runs {
+    if at < run.outcomes.size { is_flawless(run.outcomes[at], reference, scene) }
+  }
+
   claim every run in runs {
-    if run.outcome is :stopped(stop) {
+    if at < run.outcomes.size and run.outcomes[at] is :stopped(stop) {
       result.has(Finding { route: run.route, problem: :stopped(stop) })
     }
   }
 
   // No trouble hides another, and none is made up or blamed on the wrong route.
   claim every run in runs {
-    if departs(run.outcome, runs[0].outcome, scene) {
+    if at < run.outcomes.size and departs(run.outcomes[at], reference, scene) {
       any finding in result {
         finding.route == run.route and finding.problem is :differs(_)
       }
@@ -85,7 +103,7 @@ pub fn findings(runs: [Run], scene: Scene) -> List<Finding> {
   }
 
   claim every run in runs, rule in scene.claims {
-    if run.outcome is :settled(screen) and not rule.holds(screen) {
+    if at < run.outcomes.size and run.outcomes[at] is :settled(screen) and not rule.holds(screen) {
       any finding in result {
         finding.route == run.route and finding.problem is :breaks(broken, _, _) and broken == rule
       }
@@ -95,20 +113,22 @@ pub fn findings(runs: [Run], scene: Scene) -> List<Finding> {
   claim every finding in result {
     any run in runs {
       run.route == finding.route
-        and is_problem_of(finding.problem, run.outcome, runs[0].outcome, scene)
+        and at < run.outcomes.size
+        and is_problem_of(finding.problem, run.outcomes[at], reference, scene)
     }
   }
 
   var found = List<Finding>()
   for run in runs {
-    own = problems(run.outcome, runs[0].outcome, scene)
+    if at >= run.outcomes.size { continue }
+    own = problems(run.outcomes[at], runs[0].outcomes.get(at), scene)
     found.append(own.map(problem => Finding { route: run.route, problem }))
   }
 
   found
 }
 
-fn problems(outcome: Outcome, fresh: Outcome, scene: Scene) -> List<Problem> {
+fn problems(outcome: Outcome, fresh: read Outcome?, scene: Scene) -> List<Problem> {
   claim result.is_empty() == is_flawless(outcome, fresh, scene)
   claim if outcome is :stopped(stop) { result == [:stopped(stop)] }
   claim if departs(outcome, fresh, scene) {
@@ -122,7 +142,7 @@ fn problems(outcome: Outcome, fresh: Outcome, scene: Scene) -> List<Problem> {
     :stopped(stop) => [:stopped(stop)]
     :settled(screen) => {
       broken = broken_claims(screen, scene)
-      :settled(reference) = fresh else return broken
+      some(:settled(reference)) = fresh else return broken
       if difference(reference, screen, scene) is some(found) {
         [:differs(found)] + broken
       } else {
@@ -204,31 +224,62 @@ pub fn verdict(found: [Finding]) -> Verdict {
     }
 
   varies = is_unrepeatable(found)
-  found.map(finding => finding.problem.verdict(varies)).min_by(each => Int(each)) else :passed
+  worst(found.map(finding => finding.problem.verdict(varies)))
 }
 
-// README.md's table of verdicts, in the order that NOTES.md gives them.
-pub spec fn deserved(runs: [Run], fresh: Outcome, scene: Scene) -> Verdict {
-  if any run in runs { run.outcome is :stopped(stop) and never_settled(stop) } { return :unsettled }
-  if any run in runs { run.outcome is :stopped(stop) and stop.cause is :ended(_) } { return :ended }
+pub fn worst(verdicts: [Verdict]) -> Verdict { verdicts.min_by(each => Int(each)) else :passed }
+
+// README.md's table of verdicts, in the order that NOTES.md gives them, for one screen.
+pub spec fn deserved_on(runs: [Run], at: Size, scene: Scene) -> Verdict {
   if any run in runs {
-    run.outcome is :stopped(stop) and stop.cause is :label_missing(_)
+    run.outcomes.get(at) is some(:stopped(stop)) and never_settled(stop)
+  } {
+    return :unsettled
+  }
+
+  if any run in runs {
+    run.outcomes.get(at) is some(:stopped(stop)) and stop.cause is :ended(_)
+  } {
+    return :ended
+  }
+
+  if any run in runs {
+    run.outcomes.get(at) is some(:stopped(stop)) and stop.cause is :label_missing(_)
   } {
     return :failed
   }
 
   if any run in runs {
-    run.outcome is :settled(screen) and not keeps_claims(screen, scene)
+    run.outcomes.get(at) is some(:settled(screen)) and not keeps_claims(screen, scene)
   } {
     return :failed
   }
 
+  fresh = runs.first()?.outcomes.get(at)
   if any run in runs {
-    run.route.way.is_fresh and departs(run.outcome, fresh, scene)
+    run.route.way.is_fresh and at < run.outcomes.size and departs(run.outcomes[at], fresh, scene)
   } {
     return :varies
   }
 
-  if any run in runs { departs(run.outcome, fresh, scene) } { return :failed }
+  if any run in runs {
+    at < run.outcomes.size and departs(run.outcomes[at], fresh, scene)
+  } {
+    return :failed
+  }
+
+  :passed
+}
+
+spec fn is_called_for(wanted: Verdict, runs: [Run], script: Script) -> Bool {
+  any at, scene in script.scenes { deserved_on(runs, at, scene) == wanted }
+}
+
+// A size gets the first verdict that applies on any screen.
+pub spec fn deserved(runs: [Run], script: Script) -> Verdict {
+  if is_called_for(:unsettled, runs, script) { return :unsettled }
+  if is_called_for(:ended, runs, script) { return :ended }
+  if is_called_for(:failed, runs, script) { return :failed }
+  if is_called_for(:varies, runs, script) { return :varies }
   :passed
 }

@@ -4,15 +4,15 @@ import ./routes { Way }
 import ./trial { Cause }
 
 fn shows(way: Way, output: Str) -> Run {
-  Run { route: Route { way, windows: [size("8x2")] }, outcome: :settled(draw("8x2", output)) }
+  Run { route: Route { way, windows: [size("8x2")] }, outcomes: [:settled(draw("8x2", output))] }
 }
 
 fn stops(way: Way, cause: Cause) -> Run {
-  Run { ..shows(way, ""), outcome: :stopped(Stop { cause, after: "", screen: draw("8x2", "") }) }
+  Run { ..shows(way, ""), outcomes: [:stopped(Stop { cause, after: "", screen: draw("8x2", "") })] }
 }
 
 fn judged(runs: [Run], lines: Str = "") -> Verdict {
-  verdict(findings(runs, plan.parse("run app\nsizes 1x1 8x2 9x3\n{lines}").script.scenes[0]))
+  verdict(findings(runs, 0, plan.parse("run app\nsizes 1x1 8x2 9x3\n{lines}").script.scenes[0]))
 }
 
 test "a size passes if every route shows what a fresh start does" {

@@ -315,6 +315,146 @@ fn pages(first: Str, later: [(Str, Str)]) -> Script {
   app
 }
 
+test "a screen that only goes wrong after a resize is reported under its name" {
+  app = pages("Files\u{1b}[2;999H\u{1b}7", [("?", "Files\u{1b}8?")])
+  expect_report(app, "absent ?\nthen 'Help box'\npress ?\nvisible ?", "--only 20x3", 1, """
+    20x3 FAIL
+      then Help box
+        growing: 12x3 > 20x3
+        rapid resizing: 12x3 > 16x3 > 12x3 > 16x3 > 12x3 > 20x3
+          differs from a fresh start in 2 cells
+          row 2, columns 12, 20
+            fresh |                   ?|
+             here |           ?        |
+                              ^       ^
+
+    rows \\ columns  12    20
+                 3   -  FAIL
+
+    2 sizes: 0 passed, 1 failed, 1 not tried. {untried}
+
+    """)
+}
+
+test "a broken claim doesn't end a run, but the program's ending does" {
+  app = Script {
+    code: 3,
+    steps: [:stdout("\u{1b}[?1049hFiles"), :read_until("m"), :stdout("\rMenu "), :read_until("x")],
+  }
+
+  lines = """
+    quiet 100ms
+    visible Files
+    then Menu
+    press m
+    absent Menu
+    then Export
+    press x
+    then Never
+    press m
+    visible Nothing
+    """
+
+  expect_report(app, lines, "--only 20x3", 1, """
+    20x3 ENDED
+      then Menu
+        fresh start
+        growing: 12x3 > 20x3
+        rapid resizing: 12x3 > 16x3 > 12x3 > 16x3 > 12x3 > 20x3
+        second start
+          absent Menu: it's on the screen
+          row 1, columns 1-4
+                  |Menu                |
+                   ^^^^
+      then Export
+        fresh start
+        growing: 12x3 > 20x3
+        rapid resizing: 12x3 > 16x3 > 12x3 > 16x3 > 12x3 > 20x3
+        second start
+          the program exited with code 3 after pressing x at 20x3
+                1 |Menu                |
+
+    rows \\ columns  12     20
+                 3   -  ENDED
+
+    2 sizes: 0 passed, 1 ended the program, 1 not tried. {untried}
+
+    """)
+}
+
+test "fresh starts may differ in one screen's region, but not there on the next" {
+  aged =
+    ["New", "Old"].map(age => pages("Files", [("a", "About\r\n{age}"), ("b", "Books\r\n{age}")]))
+  with_plans(() => {
+    Exec.register("app", aged[0])
+    write_file(
+      "plan",
+      "run app\nsizes 12x3 20x3\nthen About\npress a\nchangeable rows 2\nthen Books\npress b",
+    )
+    process = start_command("plan --only 20x3")
+    scenarios.wait(1s)
+    Exec.register("app", aged[1])
+    expect process.wait_for_exit(1m) == 1
+    expect process.stdout() == """
+      20x3 VARIES
+        then Books
+          second start
+            differs from a fresh start in 3 cells
+            row 2, columns 1-3
+              fresh |New                 |
+               here |Old                 |
+                     ^^^
+          Two fresh starts differ, so resizing wasn't compared. Mark those cells changeable.
+
+      rows \\ columns  12      20
+                   3   -  VARIES
+
+      2 sizes: 0 passed, 1 varied between fresh starts, 1 not tried. {untried}
+
+      """
+  })
+}
+
+test "a further screen that blinks is unsettled" {
+  var app = printer("Search: _", 700ms, List.filled_by(9, at => "\u{1b}[1;9H{[" ", "_"][at % 2]}"))
+  app.steps = [:stdout("\u{1b}[?1049hFiles\r"), :read_until("/")] + app.steps
+  expect_report(app, "then Search\npress /", "--only 12x3", 1, """
+    12x3 UNSETTLED
+      then Search
+        fresh start
+          the screen changed after it had seemed settled, so mark these cells changeable or raise quiet
+          row 1, column 9
+                  |Search:     |
+                           ^
+
+    rows \\ columns         12  20
+                 3  UNSETTLED   -
+
+    2 sizes: 0 passed, 1 never settled, 1 not tried. {untried}
+
+    """)
+}
+
+test "a mistake in a further screen is reported at its then line" {
+  app = printer("Files")
+  expect_report(
+    app,
+    "then Menu\nvisible Menu\nthen Export\npress x",
+    "",
+    2,
+    "",
+    "everysize: plan:3: this screen needs a press, type or wait line to reach it\n",
+  )
+  expect_report(
+    app,
+    "then Menu\npress m\nthen Menu\npress m",
+    "",
+    2,
+    "",
+    "everysize: plan:5: an earlier screen is named Menu too\n",
+  )
+}
+
 test "every screen is shown in order, with its own regions" {
   lines =
     "then 'Page 2'\npress space\nchangeable rows 1 columns 1\nthen 'Page 4'\npress space space"

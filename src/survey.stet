@@ -2,12 +2,12 @@
 import io
 import tasks
 import ./explain
-import ./judge { Run, deserved, is_flawless }
-import ./plan { Plan, Scene }
+import ./judge { Run, Verdict, deserved }
+import ./plan { Plan, Script }
 import ./program { Interrupted }
 import ./report { Report, Tried }
 import ./routes { Route, routes_to }
-import ./trial { Outcome }
+import ./trial { Outcome, is_whole }
 import ./window { Window }
 
 spec fn has_only_whole_tries(report: Report) -> Bool {
@@ -97,8 +97,8 @@ fn announce(window: Window, tried: Tried) { io.print_error("{window} {tried.verd
 
 fn try_size<E>(plan: Plan, window: Window, run_route: fn(Route) -> List<Outcome> fails E) -> Tried {
   // A size is judged on a run of every planned route, and not at all if one was interrupted.
-  claim before assess(runs, scene) {
-    scene == plan.script.scenes[0]
+  claim before assess(runs, script) {
+    script == plan.script
       and runs.map(run => run.route) == routes_to(window, plan.bounds, plan.script.detours)
   }
 
@@ -111,28 +111,29 @@ fn try_size<E>(plan: Plan, window: Window, run_route: fn(Route) -> List<Outcome>
   claim if succeeds { last assess returned tried and tried == result }
 
   routes = routes_to(window, plan.bounds, plan.script.detours)
-  assess(routes.map(route => try_route(route, run_route)), plan.script.scenes[0])
+  assess(routes.map(route => try_route(route, run_route)), plan.script)
 }
 
 fn try_route<E>(route: Route, run_route: fn(Route) -> List<Outcome> fails E) -> Run {
-  Run { route, outcome: run_route(route)[0] }
+  Run { route, outcomes: run_route(route) }
 }
 
 // The findings are put into words at once, so that a long survey doesn't keep its screens.
-fn assess(runs: [Run], scene: Scene) -> Tried {
-  require not runs.is_empty()
-  spec reference = runs[0].outcome
-  claim result.verdict == deserved(runs, reference, scene)
-  claim (result.verdict == :passed)
-    == every run in runs { is_flawless(run.outcome, reference, scene) }
+fn assess(runs: [Run], script: Script) -> Tried {
+  require not runs.is_empty() and runs.all(run => is_whole(run.outcomes, script))
+  claim result.verdict == deserved(runs, script)
+  claim (result.verdict == :passed) == every run in runs { run.passes(runs[0], script) }
   claim (result.fresh == :passed) == every run in runs {
-    if run.route.way.is_fresh { is_flawless(run.outcome, reference, scene) }
+    if run.route.way.is_fresh { run.passes(runs[0], script) }
   }
 
-  found = judge.findings(runs, scene)
-  Tried {
-    verdict: judge.verdict(found),
-    fresh: judge.verdict(found.filter(finding => finding.route.way.is_fresh)),
-    explanation: explain.findings(found, scene.changeable),
+  var verdicts = List<Verdict>(), fresh_verdicts = List<Verdict>(), explanation = ""
+  for at, scene in script.scenes {
+    found = judge.findings(runs, at, scene)
+    verdicts.push(judge.verdict(found))
+    fresh_verdicts.push(judge.verdict(found.filter(finding => finding.route.way.is_fresh)))
+    explanation.add(explain.section(found, scene))
   }
+
+  Tried { verdict: judge.worst(verdicts), fresh: judge.worst(fresh_verdicts), explanation }
 }
