@@ -193,6 +193,19 @@ test "a new try decides the exit code, and someone at a terminal sees its verdic
   })
 }
 
+test "a size that's tried again alone goes through every screen again" {
+  with_plans(() => {
+    Exec.register("app", pages("Files", [("m", "")]))
+    write_file("plan", "run app\nsizes 12x3 20x3\ntimeout 1s\nthen Menu\npress m\nabsent Menu")
+    process = start_command("plan --jobs 2")
+    while Exec.calls.size < 8 { scenarios.wait(100ms) }
+    Exec.register("app", pages("Files", [("m", "Menu")]))
+    expect process.wait_for_exit(1m) == 1 and Exec.calls.size == 16
+    expect process.stdout().count(" FAIL\n  then Menu\n") == 2
+    expect not process.stdout().contains("blank") and process.stderr() == ""
+  })
+}
+
 test "Ctrl-C before the new tries starts none, and the sizes that needed one are counted" {
   with_plans(() => {
     Exec.register("app", printer(""))

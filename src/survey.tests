@@ -1,3 +1,4 @@
+import sim
 import ./fake_app { FakeApp, Flaw }
 import ./helpers { draw, size }
 import ./judge { Verdict }
@@ -5,7 +6,7 @@ import ./program { Program }
 import ./plan
 import ./playback { Cue, Playback, prints }
 import ./routes { Way }
-import ./trial { Stop }
+import ./trial { Cause, Stop }
 
 fn survey_of(flaw: Flaw, jobs: Int = 1, lines: Str = "") -> Report {
   parsed = plan.parse("run app\ncolumns 10 20\nrows 3 5\n{lines}")
@@ -64,6 +65,136 @@ test "a map of the fresh starts shows which sizes the trouble comes from" {
     """)
 
   expect not survey_of(each(:sound, :spinner, :never_clears)).text().contains("Fresh starts alone")
+}
+
+test "a size that's interrupted on or between its screens isn't reported" {
+  sim.set_max_delay(0ms)
+  parsed = plan.parse("run app\nsizes 10x3 20x3\nthen A\npress a\nthen B\npress b")
+  start = Clock.monotonic()
+  expect survey_first_size(parsed).tried.size == 1
+
+  limit = (Clock.monotonic() - start) * each(0..60) / 60
+  expect tasks.limit_waits(limit, () => survey_first_size(parsed)).tried.is_empty()
+}
+
+fn survey_first_size(parsed: Plan) -> Report {
+  run(parsed, parsed.sizes[..1], 1, shows_progress: false, route => {
+    with Program = FakeApp(:sound, route.windows[0]) { trial.run(parsed.script, route) }
+  })
+}
+
+// What a route finds on one screen. It's mostly the usual, so that a single slip often decides.
+table Sight | text: Str | is_last: Bool | weight: Int {
+  usual     | "ab"      | false         | 40
+  different | "Xb"      | false         | 4
+  in_region | "aX"      | false         | 4
+  forbidden | "ab!"     | false         | 2
+  no_label  | ""        | true          | 1
+  ending    | ""        | true          | 1
+  no_rest   | ""        | true          | 1
+}
+
+fn Sight.drawn(number: u8) -> Sight {
+  pool = Sight.all.flat_map(sight => List.filled(sight.weight, sight))
+  pool[number % pool.size]
+}
+
+fn Sight.outcome(self) -> Outcome {
+  screen = draw("4x1", @text)
+  cause: Cause = match self {
+    :no_label => :label_missing("OK")
+    :ending => :ended(:exited(1))
+    :no_rest => :restless([])
+    else => return :settled(screen)
+  }
+
+  :stopped(Stop { cause, after: "a key", screen })
+}
+
+// The third column is changeable on every screen, and the second on screen B alone. Only C forbids
+// a "!". The routes to 4x1 are one of each of the first six ways.
+const three_screens = """
+  run app
+  sizes 3x1 4x1 5x1
+  via 9x9
+  changeable columns 3
+  then B
+  press b
+  changeable columns 2
+  then C
+  press c
+  absent !
+  """
+
+// A slow model of the ticket's rules. Returns the trouble on one screen, with the way of each
+// route.
+fn troubles(sights: [List<Sight>], at: Int) -> List<(Way, Verdict)> {
+  looks = sights.map(own => match own.get(at) {
+    some(:usual | :forbidden) => some("ab")
+    some(:in_region) => some(if at == 1 { "ab" } else { "aX" })
+    some(:different) => some("Xb")
+    else => none
+  })
+
+  departs = looks.map(look => look is not none and looks[0] is not none and look != looks[0])
+  var found = List<(Way, Verdict)>()
+  for index, way in Way.all[..6] {
+    match sights[index].get(at) {
+      some(:no_rest) => found.push((way, :unsettled))
+      some(:ending) => found.push((way, :ended))
+      some(:no_label) => found.push((way, :failed))
+      some(:forbidden) if at == 2 => found.push((way, :failed))
+      else => {}
+    }
+
+    if departs[index] and way == :fresh_again { found.push((way, :varies)) }
+    if departs[index] and not departs[5] { found.push((way, :failed)) }
+  }
+
+  found
+}
+
+fn first_that_applies(found: [(Way, Verdict)]) -> Verdict {
+  order: [Verdict] = [:unsettled, :ended, :failed, :varies]
+  order.first_where(verdict => found.any(each => each.1 == verdict)) else :passed
+}
+
+// Reads an explanation as a person would, and returns each screen's name with the routes under it.
+fn routes_named(explanation: Str) -> List<(Text, Set<Way>)> {
+  var sections = List<(Text, Set<Way>)>(), indent = "  "
+  for line in explanation.lines() {
+    if line.strip_prefix("  then ") is some(name) {
+      sections.push((name, Set()))
+      indent = "    "
+    } else if Way.all.first_where(way => line.starts_with(indent + way.description)) is some(way) {
+      if sections.is_empty() { sections.push(("", Set())) }
+      sections[sections.size - 1].1.add(way)
+    }
+  }
+
+  sections
+}
+
+test "whatever each route finds on each screen, the verdicts and the routes named are the model's" (
+  numbers: [[u8; 3]; 6],
+) {
+  sights = numbers.map(own => {
+    all = own.map(Sight.drawn)
+    copy all[..=all.find_where(sight => sight.is_last) else 2]
+  })
+
+  tried = try_size(plan.parse(three_screens), size("4x1"), route => {
+    sights[Int(route.way)].map(sight => sight.outcome())
+  })
+
+  found = List.filled_by(3, at => troubles(sights, at))
+  all = found.flat_map(own => own)
+  expect tried.verdict == first_that_applies(all)
+  expect tried.fresh == first_that_applies(all.filter(each => each.0.is_fresh))
+
+  sections =
+    List.filled_by(3, at => ("{["", "B", "C"][at]}", Set.of(found[at].map(each => each.0))))
+  expect routes_named(tried.explanation) == sections.filter(section => not section.1.is_empty())
 }
 
 // The sizes of a plan, the largest area first, and of equal areas the wider first.
