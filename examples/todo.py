@@ -3,6 +3,7 @@
 leftovers   doesn't erase the screen before it draws
 clipped     keeps the full footer in a narrow window
 sticky      keeps the sidebar at the width that it had at the start
+misplaced   opens the help box where the first width would put it
 throttled   drops a resize that comes right after another
 spinner     animates a spinner in a short window
 crash       dies in a narrow window
@@ -16,9 +17,10 @@ import tty
 
 flaws = set(sys.argv[1:])
 tasks = ["Buy milk", "Call Ada", "Fix the gate"]
+help_box = ["Help", "", "? Close this box"]
 
 
-def draw(size, first_size, is_open):
+def draw(size, first_size, is_open, shows_help):
     columns, rows = size
     if "crash" in flaws and columns < 40:
         sys.exit("no room for the sidebar")
@@ -37,6 +39,10 @@ def draw(size, first_size, is_open):
     if "spinner" in flaws and rows < 10:
         put(2, 1, "|/-\\"[int(time.time() * 20) % 4])
 
+    left = ((first_size if "misplaced" in flaws else size).columns - 20) // 2 + 1
+    for row, line in enumerate(help_box if shows_help else [], rows // 2):
+        put(row, left, line.center(20), style=7)
+
     footer = "enter Open   a Add   d Delete   q Quit"
     if len(footer) > columns and "clipped" not in flaws:
         footer = "enter Open   q Quit"
@@ -52,9 +58,9 @@ def main():
     signal.signal(signal.SIGWINCH, lambda *_: None)
 
     first_size = size = os.get_terminal_size()
-    is_open, resized_at = False, 0
+    is_open, shows_help, resized_at = False, False, 0
     while True:
-        draw(size, first_size, is_open)
+        draw(size, first_size, is_open, shows_help)
         ready, _, _ = select.select([0, resizes], [], [], 0.05 if "spinner" in flaws else 1)
         if resizes in ready:
             os.read(resizes, 100)
@@ -66,6 +72,7 @@ def main():
             if key in (b"q", b""):
                 return
             is_open = is_open or key == b"\r"
+            shows_help ^= key == b"?"
 
 
 modes = tty.tcgetattr(0)

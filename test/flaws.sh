@@ -1,12 +1,14 @@
 #!/bin/sh
-# Each flaw of the example program gets the verdict and the explanation that it should.
+# Each flaw of the example program gets the verdict and the explanation that it should. These are
+# the flaws of its first screen, and screens.sh goes on to the second.
 set -e
 examples=$(dirname "$0")/../examples
 cp "$examples/todo.py" .
 
 # Takes a flaw, the exit code, the verdicts at 30x8, 50x8, 30x24 and 50x24, and a line to find.
 check() {
-  sed "s|^run .*|run python3 todo.py $1|; s|^columns .*|columns 30 50|" "$examples/todo.plan" > plan
+  sed "s|^run .*|run python3 todo.py $1|; s|^columns .*|columns 30 50|; /^then /,\$d" \
+    "$examples/todo.plan" > plan
   echo "${5-timeout 30s}" >> plan
   status=0
   "$PROGRAM" plan --jobs 4 > out || status=$?

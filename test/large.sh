@@ -25,6 +25,14 @@ timeout 1m' 1 'row 500, column 999' <<'APP'
 printf '\033[?1049hhi\033[9999;9999Hx'; exec sleep 60
 APP
 
+# It only leaves that mark on the last of several screens, where the window's corner was at first.
+check "sizes 1000x500 999x500
+timeout 1m
+$(for name in 1 2 3; do printf 'then %s\npress enter\n' $name; done)" 1 '      row 500, columns 999-1000' <<'APP'
+printf '\033[?1049h\033[9999;9999H\0337\033[Hhi'
+read -r _; read -r _; read -r _; printf '\0338x'; exec sleep 60
+APP
+
 # It fills the window with emoji of two code points each.
 check 'sizes 400x100 398x100' 0 '2 passed' <<'APP'
 printf '\033[?1049h'
