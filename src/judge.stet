@@ -41,8 +41,14 @@ spec fn is_flawless(outcome: Outcome, fresh: read Outcome?, scene: Scene) -> Boo
 
 // Whether a run reached every screen of the plan, and each was as it should be.
 pub spec fn Run.passes(self, fresh: Run, script: Script) -> Bool {
-  every at, scene in script.scenes {
-    at < @outcomes.size and is_flawless(@outcomes[at], fresh.outcomes.get(at), scene)
+  every at, scene in script.scenes { at < @outcomes.size and @has_no_flaw_on(at, fresh, scene) }
+}
+
+pub spec fn Run.has_no_flaw_on(self, at: Int, fresh: Run, scene: Scene) -> Bool {
+  if 0 <= at < @outcomes.size {
+    is_flawless(@outcomes[at], fresh.outcomes.get(at), scene)
+  } else {
+    true
   }
 }
 
@@ -227,7 +233,12 @@ pub fn verdict(found: [Finding]) -> Verdict {
   worst(found.map(finding => finding.problem.verdict(varies)))
 }
 
-pub fn worst(verdicts: [Verdict]) -> Verdict { verdicts.min_by(each => Int(each)) else :passed }
+pub fn worst(verdicts: [Verdict]) -> Verdict {
+  claim result == :passed or verdicts.has(result)
+  claim every other in verdicts { Int(result) <= Int(other) }
+
+  verdicts.min_by(each => Int(each)) else :passed
+}
 
 // README.md's table of verdicts, in the order that NOTES.md gives them, for one screen.
 pub spec fn deserved_on(runs: [Run], at: Size, scene: Scene) -> Verdict {

@@ -76,6 +76,12 @@ spec fn is_range_of(bounds: Bounds, sizes: [Window]) -> Bool {
     and (any window in sizes { window.rows == largest.rows })
 }
 
+spec fn Scene.is_checked_at(self, sizes: [Window]) -> Bool {
+  every rule in @claims {
+    any window in sizes { not rule.lets_off(window) }
+  }
+}
+
 pub fn parse(text: Str) -> Plan {
   claim if succeeds {
     result.sizes.size >= 2 and is_range_of(result.bounds, result.sizes)
@@ -83,9 +89,7 @@ pub fn parse(text: Str) -> Plan {
 
   // No claim of the plan's goes unchecked.
   claim if succeeds {
-    every scene in result.script.scenes, rule in scene.claims {
-      any window in result.sizes { not rule.lets_off(window) }
-    }
+    every scene in result.script.scenes { scene.is_checked_at(result.sizes) }
   }
 
   var draft = Draft {}
@@ -185,6 +189,8 @@ fn Draft.finish(take self) -> Plan {
 }
 
 fn Scene.check_claims_apply(self, sizes: [Window]) {
+  claim if not sizes.is_empty() { succeeds == @is_checked_at(sizes) }
+
   for rule in @claims {
     if rule.from is some(least) and not sizes.any(window => least.fits_in(window)) {
       message = "this claim is never checked, since none of the plan's sizes is at least {least}"

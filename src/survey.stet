@@ -2,8 +2,8 @@
 import io
 import tasks
 import ./explain
-import ./judge { Run, Verdict, deserved }
-import ./plan { Plan, Script }
+import ./judge { Run, deserved, deserved_on }
+import ./plan { Plan, Scene, Script }
 import ./program { Interrupted }
 import ./report { Report, Tried }
 import ./routes { Route, routes_to }
@@ -127,13 +127,32 @@ fn assess(runs: [Run], script: Script) -> Tried {
     if run.route.way.is_fresh { run.passes(runs[0], script) }
   }
 
-  var verdicts = List<Verdict>(), fresh_verdicts = List<Verdict>(), explanation = ""
-  for at, scene in script.scenes {
-    found = judge.findings(runs, at, scene)
-    verdicts.push(judge.verdict(found))
-    fresh_verdicts.push(judge.verdict(found.filter(finding => finding.route.way.is_fresh)))
-    explanation.add(explain.section(found, scene))
+  // A run that fell short has a flaw on the screen where it stopped.
+  prove every run in runs {
+    last = run.outcomes.size - 1
+    last == script.scenes.size - 1 or not run.has_no_flaw_on(last, runs[0], script.scenes[last])
   }
 
-  Tried { verdict: judge.worst(verdicts), fresh: judge.worst(fresh_verdicts), explanation }
+  parts = List.filled_by(script.scenes.size, at => assess_screen(runs, at, script.scenes[at]))
+  Tried {
+    verdict: judge.worst(parts.map(part => part.verdict)),
+    fresh: judge.worst(parts.map(part => part.fresh)),
+    explanation: parts.map(part => part.explanation).join(""),
+  }
+}
+
+fn assess_screen(runs: [Run], at: Size, scene: Scene) -> Tried {
+  require not runs.is_empty()
+  claim result.verdict == deserved_on(runs, at, scene)
+  claim (result.verdict == :passed) == every run in runs { run.has_no_flaw_on(at, runs[0], scene) }
+  claim (result.fresh == :passed) == every run in runs {
+    if run.route.way.is_fresh { run.has_no_flaw_on(at, runs[0], scene) }
+  }
+
+  found = judge.findings(runs, at, scene)
+  Tried {
+    verdict: judge.verdict(found),
+    fresh: judge.verdict(found.filter(finding => finding.route.way.is_fresh)),
+    explanation: explain.section(found, scene),
+  }
 }

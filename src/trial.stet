@@ -72,9 +72,33 @@ pub fn is_whole(outcomes: [Outcome], script: Script) -> Bool {
     and (outcomes.size == script.scenes.size or outcomes[outcomes.size - 1] is :stopped(_))
 }
 
+// `follow` only returns once the screen has settled after its last resize, and no other was made.
+spec fn has_arrived(route: Route) -> Bool {
+  Trial.follow returned _
+    and Program.resize.calls.map(call => call.args.window) == route.windows[1..]
+}
+
 // The program has to have just started, in the route's first window.
 pub fn run(script: Script, route: Route) -> List<Outcome> {
   claim if succeeds { is_whole(result, script) }
+
+  // The screens are visited once each, in order, and each outcome is its own screen's.
+  claim before Trial.visit(_, taken, scene, is_first) {
+    at = Trial.visit.calls.size
+    taken == route and script.scenes.get(at) == scene and is_first == (at == 0)
+  }
+
+  claim if succeeds {
+    Trial.visit.calls.size == result.size and every at, outcome in result {
+      any Trial.visit(_, _, scene, _) returned made {
+        scene == script.scenes[at] and made == outcome
+      }
+    }
+  }
+
+  // A further screen's keys only come once the route's resizes are all done and have settled.
+  claim never uses Program.send except [Trial.reach_screen, Trial.show]
+  claim before Trial.reach_screen(_, scene) { scene == script.scenes[0] or has_arrived(route) }
 
   start = route.windows[0]
 
@@ -85,6 +109,8 @@ pub fn run(script: Script, route: Route) -> List<Outcome> {
   var trial = Trial { script, pane, last_action: "starting at {start}" }
   var outcomes = List<Outcome>()
   for at, scene in script.scenes {
+    invariant if at == 0 { Program.resize never called } else { has_arrived(route) }
+
     outcomes.push(trial.visit(route, scene, is_first: at == 0))
     if outcomes[at] is :stopped(_) { break }
   }
@@ -95,6 +121,13 @@ pub fn run(script: Script, route: Route) -> List<Outcome> {
 // A further screen's first key needs no wait, since the screen before it has just settled. That
 // one may still be moving in its own changeable regions, which this one's wait wouldn't allow.
 fn Trial.visit(edit self, route: Route, scene: Scene, is_first: Bool) -> Outcome {
+  // Only the first screen is resized, and each is waited for and watched by its own regions.
+  claim if not is_first { Program.resize never called }
+  claim if succeeds and is_first and result is :settled(_) { has_arrived(route) }
+  claim before Trial.reach_screen(_, reached) { reached == scene }
+  claim before Trial.wait_for(_, _, regions) { regions == scene.changeable }
+  claim before Trial.keep_watching(_, regions) { regions == scene.changeable }
+
   // The first fresh start can't pass or fail without being watched, and no other run is watched.
   claim if succeeds and route.way == :fresh {
     if result is :settled(_) | :stopped(Stop { cause: :label_missing(_), .. }) {
