@@ -1,7 +1,7 @@
 # Notes
 
 ## Open questions about the spec
-None.
+- Should a `before` command have a time limit? None is given, and `timeout` is for screens, so a slow reset is waited for. One that never ends holds the tester up until Ctrl-C. Rule 7 is taken to be about the `run` line's program.
 
 ## Rules that must always hold
 1. A size that wasn't tried to the end is never shown as passing.
@@ -17,6 +17,8 @@ None.
 11. All that the report says of a size comes from one whole try of it.
 12. Every claim in a plan that's accepted applies at one of its sizes at least.
 13. Keys under a `then` only go to a window of the size that's reported, after its last resize has settled.
+14. My program never starts unless every `before` command has just succeeded for that start.
+15. A `before` command that fails is never reported as a fault of my program's screens.
 
 ## Other rules
 - No run leaves the range of sizes that the plan gives, since a program may rightly refuse a smaller window. So nothing grows to the smallest size, and nothing shrinks to the largest.
@@ -47,4 +49,8 @@ None.
 - A program that begins each synchronized update within 5 ms of ending the last is judged at the timeout too, on its last finished frame. That takes the usual `ESC[?2026h`, with no other mode in the same command.
 - The terminal is an xterm-256color with a dark background and no scrollback. A resize crops the alternate screen, and wraps the main one again. COLUMNS and LINES are unset.
 - At the end of a run the program gets SIGHUP. It and all that it started are killed within about a second.
+- A `before` command gets the tester's variables and an empty input. Whatever it leaves running is killed when it exits, which isn't a failure. It fails if it tries to read my terminal or set its modes, as for a password.
+- A failed `before` command's two outputs count as one, in the order that they were written. A line ends at LF or CR LF, and is blank if it has only whitespace. The last one is given whole, with its control characters escaped, and after a signal too.
+- A `before` command that fails stops the other jobs too, and only the first failure is reported. Sizes that were finished get no report, though a terminal has already shown their verdicts.
+- Ctrl-C during a `before` command is an interruption like any other, and not its failure. The command gets SIGTERM, and is killed within about a second.
 - A width or a height is 1 to 65535, as in Linux. A window whose cells don't fit in memory ends the tester, with no report.
