@@ -10,10 +10,14 @@ import ./window { Extent, Window, parse_extent }
 
 pub data Plan {
   command: List<Text>,
+  resets: List<Reset>,
   sizes: List<Window>,  // These are sorted by height and then width, with no repeats.
   bounds: Bounds,
   script: Script,
 }
+
+// A `before` line, whose command is run before each start of the program.
+pub data Reset { line: Int, command: List<Text> }
 
 // What's done and checked at each size.
 pub data Script {
@@ -59,6 +63,7 @@ pub data PlanError { line: Int? = none, message: Text }
 // `then_line` is the number of the line that began the latest screen, unless that's the first.
 type Draft {
   command: List<Text> = [],
+  resets: List<Reset> = [],
   columns: List<Extent> = [],
   rows: List<Extent> = [],
   sizes: List<Window> = [],
@@ -119,6 +124,7 @@ fn Draft.add_line(edit self, number: Int, line: Str) {
       if not @command.is_empty() { fail mistake("a plan has only one run line") }
       @command = copy values
     }
+    "before" => @resets.push(Reset { line: number, command: values })
     "columns" => for value in values { @columns.append(parse_extents(value)) }
     "rows" => for value in values { @rows.append(parse_extents(value)) }
     "sizes" => @sizes.append(values.map(parse_window))
@@ -185,7 +191,7 @@ fn Draft.finish(take self) -> Plan {
 
   for scene in @script.scenes { scene.check_claims_apply(sizes) }
 
-  Plan { command: @command, bounds: bounds_of(sizes), sizes, script: @script }
+  Plan { command: @command, resets: @resets, bounds: bounds_of(sizes), sizes, script: @script }
 }
 
 fn Scene.check_claims_apply(self, sizes: [Window]) {

@@ -106,6 +106,26 @@ test "keys, claims and regions belong to their screen, and other lines to the wh
   }
 }
 
+test "before lines hold for the whole plan, in order, wherever they stand" {
+  plan = parse("""
+    before cp "two tasks" tasks  # Start from these.
+    run app
+    sizes 40x10 80x24
+    then Added
+    before sync
+    press a
+    before sync
+    """)
+
+  expect plan.resets == [
+    Reset { line: 1, command: ["cp", "two tasks", "tasks"] },
+    Reset { line: 5, command: ["sync"] },
+    Reset { line: 7, command: ["sync"] },
+  ]
+
+  expect Plan { ..plan, resets: [] } == parse("{head}then Added\npress a")
+}
+
 test "a further screen needs one printable name of its own" {
   expect complaint("{head}{each("then", "then Help box", "then # Help")}\npress a")
     == "3: expected one name, in quotes if it has spaces"
@@ -142,6 +162,10 @@ test "a mistake names its line" {
 test "a line that makes no sense is refused" {
   line = each(
     "run again",
+    "before",
+    "before # nothing",
+    "before rm 'tasks",
+    "from 60x1 before sync",
     "press",
     "press entre",
     "columns 0",
