@@ -30,6 +30,8 @@ fn run_route(plan: Plan, route: Route) -> List<Outcome> {
   claim before Pty.start(command, window) { command == plan.command and window == route.windows[0] }
   claim after Pty.start returned _ { Pty.close called }
 
+  for reset in plan.resets { pty.run_reset(reset) }
+
   var terminal = Pty.start(plan.command, route.windows[0])
   outcomes = with Program = edit terminal { trial.run(plan.script, route) } catch e {
     terminal.close()

@@ -511,3 +511,64 @@ test "an interrupted run ends by its signal, and shows nothing as passing" {
     expect not process.stdout().contains(" pass\n")
   })
 }
+
+// The name of each command that was started, in order.
+fn started() -> Text { Exec.calls.map(words => "{words[0]} ").join("") }
+
+const two_resets = "before wipe 'my tasks'\nrun app\nsizes 12x3 20x3\ntimeout 1s\nbefore seed\n"
+
+test "the before commands run in order before every start, and change nothing that's printed" {
+  (options, starts) = each(("", 10), ("--only 20x3", 5), ("--show 7x3", 1))
+  with_plans(() => {
+    Exec.register("app", pages("Tasks", [("a", "Milk")]))
+    Exec.register("wipe", Script { steps: [:stdout("Resetting\n")] })
+    Exec.register("seed", Script { steps: [:sleep(1h), :stderr("Done\n")] })
+    lines = "via 30x5\nthen Added\npress a"
+    write_file("plan", two_resets + lines)
+    result = run_command("plan {options}")
+    expect result.exit_code == 0 and started() == "wipe seed app ".repeat(starts)
+    expect Exec.calls[0] == ["wipe", "my tasks"]
+
+    write_file("plan", "run app\nsizes 12x3 20x3\n{lines}")
+    expect run_command("plan {options}") == result
+  })
+}
+
+test "a before command that fails is reported at its line, with its last words" {
+  (steps, ending): (List<exec.ScriptStep>, Str) = each(
+    ([:stderr("opening the data\nno such table\n\n")], ": no such table"),
+    ([:stderr("first\n"), :stdout("second")], ": second"),
+    ([:stdout("first\n"), :stderr("second\r\n")], ": second"),
+    ([:stdout("\u{1b}[31ma\rb\n")], `: \x1b[31ma\x0db`),
+    ([:stdout(" \n\n")], ""),
+    ([], ""),
+  )
+
+  with_plans(() => {
+    Exec.register("wipe", Script { code: 3, steps })
+    write_file("plan", two_resets)
+    expect run_command(each("plan", "plan --show 7x3")) == CommandResult {
+      exit_code: 2,
+      stderr: "everysize: plan:1: the command exited with code 3{ending}\n",
+    }
+
+    expect started() == "wipe "
+  })
+}
+
+test "a before command that can't start fails in the same way" {
+  with_plans(() => {
+    Exec.only_scripts = true
+    Exec.register("wipe", Script {})
+    write_file("plan", two_resets)
+    expect run_command("plan --show 12x3") == CommandResult {
+      exit_code: 2,
+      stderr: "everysize: plan:5: can't run seed: no such file or folder\n",
+    }
+
+    Exec.register("seed", Script { runnable: false })
+    expect run_command("plan")
+      == CommandResult { exit_code: 2, stderr: "everysize: plan:5: seed isn't a program\n" }
+    expect not started().contains("app")
+  })
+}

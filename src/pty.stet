@@ -1,7 +1,10 @@
-// Runs the real program on a pseudo-terminal. No other module starts or signals a process.
+// Runs the real program on a pseudo-terminal, and the plan's `before` commands without one. No
+// other module starts or signals a process.
 import exec
 import net
 import tasks
+import ./last_line { LastLine }
+import ./plan { PlanError, Reset }
 import ./processes
 import ./program { Heard, Interrupted, Program }
 import ./window { Window }
@@ -18,6 +21,30 @@ const most_unsent = 1 << 20
 
 // How long a program has to remove its lock files once its terminal has gone.
 const hangup_grace = 1s
+
+// Unless the command exits with 0, this fails as a mistake on its line of the plan does.
+pub fn run_reset(reset: Reset) {
+  name = reset.command[0]
+  command = exec.any_program(name, reset.command[1..])
+  options = exec.Start { error: :same_as_output, group: :tree(0s) }
+  var last_line = LastLine()
+
+  // A run also fails if the command leaves a process behind, so it's the status that decides.
+  ran = exec.run_streaming(command, options, output => last_line.add(output)) catch e { e.result }
+  reason: Text = match ran.status {
+    :exited(0) => return
+    :canceled | :failed(:canceled) => fail Interrupted {}
+    :exited(code) => "the command exited with code {code}"
+    :killed(signal) => "the command was killed by signal {signal}"
+    :needs_terminal => "the command tried to use the terminal"
+    :not_runnable => "{name} isn't a program"
+    :failed(cause) => "can't run {name}: {cause}"
+    :timed_out | :too_large => panic("a reset has no limit on its time or its output")
+  }
+
+  last_words = if last_line.finish() is some(line) { ": {line}" } else { "" }
+  fail PlanError { line: reset.line, message: reason + last_words }
+}
 
 pub fn Pty.start(command: [Text], window: Window) -> Pty {
   options = exec.Start {
