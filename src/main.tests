@@ -572,3 +572,61 @@ test "a before command that can't start fails in the same way" {
     expect not started().contains("app")
   })
 }
+
+fn succeed_first(name: Str, times: Int) {
+  for _ in 0..times { Exec.register_once(name, Script {}) }
+}
+
+// A blank program is started four times at each size, and with two jobs, four more times alone.
+test "each start has its own reset, and whichever one fails, there's no report" {
+  (jobs, starts) = each((1, 8), (2, 12))
+  good = each(0..=starts)
+  with_plans(() => {
+    Exec.register("app", printer(""))
+    Exec.register("wipe", Script {})
+    Exec.register("seed", Script { code: 1 })
+    succeed_first("seed", good)
+    write_file("plan", two_resets)
+    result = run_command("plan --jobs {jobs}")
+    if good == starts {
+      expect result.exit_code == 1 and started().count("app") == starts
+      expect started().ends_with("wipe seed app ".repeat(4))
+    } else {
+      stderr = "everysize: plan:5: the command exited with code 1\n"
+      expect result == CommandResult { exit_code: 2, stderr } and started().count("app") <= good
+      if jobs == 1 {
+        expect started() == "wipe seed app ".repeat(good) + "wipe seed "
+      }
+    }
+  })
+}
+
+test "a before command that fails stops the other jobs, in their resets or their runs" {
+  with_plans(() => {
+    Exec.register("app", printer(""))
+    Exec.register_once("wipe", Script { steps: [:sleep(1h)] })
+    Exec.register_once("wipe", Script {})
+    Exec.register_once("wipe", Script { code: 3, steps: [:sleep(1s)] })
+    write_file("plan", "run app\nsizes 12x3 16x3 20x3 24x3\nbefore wipe")
+    process = start_command("plan --jobs 3")
+    expect process.wait_for_exit(2s) == 2 and process.stdout() == ""
+    expect process.stderr() == "everysize: plan:3: the command exited with code 3\n"
+    expect started().count("wipe") == 3 and started().count("app") == 1
+  })
+}
+
+test "Ctrl-C during a before command starts nothing more, and the finished sizes are reported" {
+  with_plans(() => {
+    Exec.register("app", printer("Tasks"))
+    Exec.register("wipe", Script { steps: [:sleep(1h)], ignores_signals: each(false, true) })
+    Exec.register("seed", Script {})
+    succeed_first("wipe", 4)
+    write_file("plan", two_resets)
+    process = start_command("plan")
+    scenarios.wait(1m)
+    process.signal(:int)
+    expect process.wait_for_exit(2s) == 130 and process.stderr() == ""
+    expect process.stdout().contains("2 sizes: 1 passed, 1 not tried.")
+    expect started() == "wipe seed app ".repeat(4) + "wipe "
+  })
+}
