@@ -1,0 +1,117 @@
+#!/bin/sh
+# Real before commands: what they do to a program's files, how they fail and what's left of them.
+set -e
+
+# Takes the plan's lines from the third on, and then the options.
+try() {
+  printf 'run sh app.sh\nsizes 12x3 20x3\n%s\n' "$1" > plan
+  shift
+  status=0
+  timeout 120 "$PROGRAM" plan "$@" > out 2> err || status=$?
+}
+
+give_up() { echo "it exited with $status on:"; cat plan out; head -c 2000 err; exit 1; }
+
+passes() {
+  try "$@"
+  test "$status" = 0 && test ! -s err || give_up
+}
+
+# Takes the plan's lines, and the message from its line number on.
+fails() {
+  try "$1" --only 20x3
+  test "$status" = 2 && test ! -s out && test "$(cat err)" = "everysize: plan:$2" || give_up
+}
+
+expect_gone() {
+  for pid in $(cat pids); do
+    if kill -0 "$pid" 2> /dev/null; then echo "$pid is still running"; exit 1; fi
+  done
+  rm pids
+}
+
+# A program that saves a task finds none from an earlier run.
+cat > app.sh <<'APP'
+stty raw -echo
+show() { printf '\033[?1049h\033[HTasks\r\n%s' "$(paste -sd ' ' tasks)"; }
+show; head -c 1 > /dev/null; echo Milk >> tasks; show; exec sleep 60
+APP
+printf 'Tea\nJam\n' > 'two tasks'
+passes 'before cp "two tasks" tasks
+absent Milk
+then Added
+press a
+once "Tea Jam Milk"' --only 20x3
+
+passes 'before sh -c "echo Tea > tasks; echo Resetting"
+then Added
+press a
+before sh -c "echo Jam >> tasks; echo Done >&2"' --show 12x3
+diff - out <<'SHOWN'
+          1 |Tasks       |
+          2 |Tea Jam     |
+then Added
+          1 |Tasks       |
+          2 |Tea Jam Milk|
+SHOWN
+
+# Each start has exactly one reset.
+cat > app.sh <<'APP'
+printf 'Tokens: %s.' "$(wc -l < tokens)"; rm tokens; exec sleep 60
+APP
+passes 'before sh -c "echo token >> tokens"
+via 30x5
+visible "Tokens: 1."' --only 20x3
+
+# A program that saves when its window closes has done so before the next reset.
+cat > app.sh <<'APP'
+trap 'trap "" HUP; sleep 0.15; touch session; exit' HUP
+if [ -e session ]; then printf 'Welcome back'; else printf Hello; fi
+sleep 60 & wait
+APP
+passes 'before rm -f session
+visible Hello' --only 20x3
+test -e session
+
+echo 'echo >> starts; printf hi; exec sleep 60' > app.sh
+fails 'before sh -c "echo opening the data; echo no such table >&2; echo; exit 3"
+before touch later' '3: the command exited with code 3: no such table'
+fails 'before sh -c "echo first >&2; printf dying; kill -KILL $$"' \
+  '3: the command was killed by signal 9: dying'
+fails 'before ./no-such-reset' "3: can't run ./no-such-reset: no such file or folder"
+
+# The last line is whole, after a flood or before one of blank lines, and however long it is.
+fails 'before sh -c "yes | head -c 100000000; echo full; yes \"\" | head -c 10000000; exit 1"' \
+  '3: the command exited with code 1: full'
+fails 'before sh -c "printf %01000000d 7; exit 1"' \
+  "3: the command exited with code 1: $(printf %01000000d 7)"
+test ! -e later
+test ! -e starts
+
+fails 'before true
+before sh -c "test ! -e used && touch used"' '4: the command exited with code 1'
+test "$(wc -l < starts)" = 1
+
+# A command has no input, and may outlast the timeout. What it leaves behind isn't waited for.
+echo typed | passes 'timeout 1s
+before sh -c "! read -r _"
+before sleep 1.5
+before sh -c "sleep 600 & echo $! > pids; setsid sleep 600 & echo $! >> pids"' --show 12x3
+expect_gone
+
+# A command that exits with 0 when the tester is stopped doesn't start the program.
+rm starts
+echo 'trap "exit 0" TERM; sleep 60 & echo $! $$ > pids; wait' > reset.sh
+printf 'run sh app.sh\nsizes 12x3 20x3\nbefore sh reset.sh\n' > plan
+"$PROGRAM" plan > out 2> err &
+tester=$!
+for _ in $(seq 1200); do
+  if [ -s pids ]; then break; fi
+  sleep 0.05
+done
+kill -TERM "$tester"
+status=0
+wait "$tester" || status=$?
+test "$status" = 143 && test ! -s err && test ! -e starts || give_up
+grep -q '0 passed, 2 not tried' out
+expect_gone
