@@ -22,28 +22,76 @@ const most_unsent = 1 << 20
 // How long a program has to remove its lock files once its terminal has gone.
 const hangup_grace = 1s
 
+// How long a reset has to end once it's told to.
+const reset_grace = 1s
+
+// A reset's output closes when it ends, unless it has passed that to a process beyond our reach.
+const output_patience = 200ms
+
+fn start_child(command: [Text], options: exec.Start) -> exec.Child {
+  match exec.start(exec.any_program(command[0], command[1..]), options) {
+    :started(started) => started
+    :not_runnable => fail CannotStart { message: "{command[0]} isn't a program" }
+    :failed(:canceled) => fail Interrupted {}
+    :failed(cause) => fail CannotStart { message: "can't run {command[0]}: {cause}" }
+  }
+}
+
 // Unless the command exits with 0, this fails as a mistake on its line of the plan does.
 pub fn run_reset(reset: Reset) {
-  name = reset.command[0]
-  command = exec.any_program(name, reset.command[1..])
-  options = exec.Start { error: :same_as_output, group: :tree(0s) }
-  var last_line = LastLine()
-
-  // A run also fails if the command leaves a process behind, so it's the status that decides.
-  ran = exec.run_streaming(command, options, output => last_line.add(output)) catch e { e.result }
-  reason: Text = match ran.status {
-    :exited(0) => return
-    :canceled | :failed(:canceled) => fail Interrupted {}
-    :exited(code) => "the command exited with code {code}"
-    :killed(signal) => "the command was killed by signal {signal}"
-    :needs_terminal => "the command tried to use the terminal"
-    :not_runnable => "{name} isn't a program"
-    :failed(cause) => "can't run {name}: {cause}"
-    :timed_out | :too_large => panic("a reset has no limit on its time or its output")
+  options = exec.Start { output: :pipe, error: :same_as_output, group: :tree(0s) }
+  child = start_child(reset.command, options) catch CannotStart(reason) {
+    fail PlanError { line: reset.line, message: reason.message }
   }
 
-  last_words = if last_line.finish() is some(line) { ": {line}" } else { "" }
-  fail PlanError { line: reset.line, message: reason + last_words }
+  output = Exec.stream(child, :output) else panic("the output is a pipe")
+  (trouble, last_line) = tasks.all(() => wait_for_reset(child), () => read_to_end(child, output))
+  if trouble is some(reason) {
+    last_words = if last_line.finish() is some(line) { ": {line}" } else { "" }
+    fail PlanError { line: reset.line, message: "the command {reason}{last_words}" }
+  }
+}
+
+// Returns what went wrong, if anything did. With `exec.run_streaming`, the runtime would add a line
+// of its own to standard error when a command tries to use the terminal.
+fn wait_for_reset(child: exec.Child) -> Text? {
+  loop {
+    // The runtime warns of leftover processes unless it's asked about them ahead of the last wait.
+    _ = Exec.wait_for_any([:child(child.id())])
+    _ = Exec.killed_leftovers(child)
+    match Exec.wait(child) {
+      :exited(0) => return none
+      :exited(code) => return "exited with code {code}"
+      :killed(signal) => return "was killed by signal {signal}"
+
+      // After SIGTTIN or SIGTTOU, it would wait for our terminal forever.
+      :stopped(21 | 22) => {
+        _ = exec.stop(child, :kill, 0s)
+        return "tried to use the terminal"
+      }
+      :stopped(_) => {}
+      :timed_out | :canceled => {
+        _ = exec.stop(child, :term, reset_grace)
+        fail Interrupted {}
+      }
+      :closed | :malformed => panic("a reset is waited for until it ends, and no longer")
+    }
+  }
+}
+
+fn read_to_end(child: exec.Child, output: net.ConnId) -> LastLine {
+  var last_line = LastLine()
+  while tasks.yield_now() {
+    had_ended = Exec.has_ended(child)
+    var bytes = List<u8>()
+    match tasks.limit_waits(output_patience, () => Net.read(output, edit bytes, largest_read)) {
+      :ok(_) => last_line.add(bytes)
+      :timed_out | :canceled => if had_ended { break }
+      :closed | :malformed => break
+    }
+  }
+
+  last_line
 }
 
 pub fn Pty.start(command: [Text], window: Window) -> Pty {
@@ -63,13 +111,7 @@ pub fn Pty.start(command: [Text], window: Window) -> Pty {
     ],
   }
 
-  child = match exec.start(exec.any_program(command[0], command[1..]), options) {
-    :started(started) => started
-    :not_runnable => fail CannotStart { message: "{command[0]} isn't a program" }
-    :failed(:canceled) => fail Interrupted {}
-    :failed(cause) => fail CannotStart { message: "can't run {command[0]}: {cause}" }
-  }
-
+  child = start_child(command, options)
   terminal = Exec.stream(child, :input) else panic("the input is a terminal")
   Pty { child, terminal }
 }

@@ -99,6 +99,15 @@ before sleep 1.5
 before sh -c "sleep 600 & echo $! > pids; setsid sleep 600 & echo $! >> pids"' --show 12x3
 expect_gone
 
+# A command that asks at the tester's terminal fails, in one line, and isn't waited for.
+printf 'run sh app.sh\nsizes 12x3 20x3\nbefore sh -c "read -r _ < /dev/tty"\n' > asking
+printf 'run "%s" asking\nsizes 12x3 20x3\ntimeout 1m\nwait never\n' "$PROGRAM" > plan
+status=0
+"$PROGRAM" plan --show 300x5 > out 2> err || status=$?
+grep -q 'the program exited with code 2' out || give_up
+grep -q ' 1 |everysize: asking:3: the command tried to use the terminal *|' out || give_up
+test "$(grep -c '|' out)" = 1 || give_up
+
 # A command that exits with 0 when the tester is stopped doesn't start the program.
 rm starts
 echo 'trap "exit 0" TERM; sleep 60 & echo $! $$ > pids; wait' > reset.sh
