@@ -30,6 +30,20 @@ fn run_route(plan: Plan, route: Route) -> List<Outcome> {
   claim before Pty.start(command, window) { command == plan.command and window == route.windows[0] }
   claim after Pty.start returned _ { Pty.close called }
 
+  // The resets run once each, in order, as far as one that fails. Only then does the program start.
+  claim before pty.run_reset(reset) {
+    plan.resets.get(pty.run_reset.calls.size) == reset and pty.run_reset never failed
+  }
+
+  claim before Pty.start(_, _) {
+    pty.run_reset.calls.size == plan.resets.size
+      and pty.run_reset never failed
+      and Pty.start never called
+  }
+
+  // A run whose reset failed has no screens to judge.
+  claim if pty.run_reset failed _ { fails }
+
   for reset in plan.resets { pty.run_reset(reset) }
 
   var terminal = Pty.start(plan.command, route.windows[0])
@@ -43,6 +57,8 @@ fn run_route(plan: Plan, route: Route) -> List<Outcome> {
 }
 
 fn show_screens(plan: Plan, window: Window) -> u8 {
+  claim before io.write_stdout(_) { pty.run_reset never failed }
+
   outcomes = run_route(plan, Route { way: :preview, windows: [window] })
   var text = ""
   for at, outcome in outcomes {
@@ -93,6 +109,7 @@ fn complain(message: Str) -> u8 { io.report(2, "everysize: {system.unquoted_line
 
 fn run(options: Options) -> u8 {
   claim if result == 0 and options.show is none { test_sizes returned 0 }
+  claim never uses Pty.start except [run_route]
 
   {
     plan = plan.parse(io.read_text(options.plan.path()))

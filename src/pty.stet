@@ -39,6 +39,15 @@ fn start_child(command: [Text], options: exec.Start) -> exec.Child {
 
 // Unless the command exits with 0, this fails as a mistake on its line of the plan does.
 pub fn run_reset(reset: Reset) {
+  claim before start_child(command, _) { command == reset.command }
+  claim if succeeds {
+    last start_child returned child
+      and last Exec.wait(waited) returned :exited(0)
+      and waited == child
+  }
+
+  claim if fails PlanError { line, .. } { line == reset.line }
+
   options = exec.Start { output: :pipe, error: :same_as_output, group: :tree(0s) }
   child = start_child(reset.command, options) catch CannotStart(reason) {
     fail PlanError { line: reset.line, message: reason.message }
