@@ -3,6 +3,7 @@
 import exec
 import net
 import tasks
+import unix
 import ./last_line { LastLine }
 import ./plan { PlanError, Reset }
 import ./processes
@@ -75,17 +76,24 @@ fn wait_for_reset(child: exec.Child) -> Text? {
 
       // After SIGTTIN or SIGTTOU, it would wait for our terminal forever.
       :stopped(21 | 22) => {
-        _ = exec.stop(child, :kill, 0s)
+        signal_and_wait(child, :kill)
         return "tried to use the terminal"
       }
       :stopped(_) => {}
       :timed_out | :canceled => {
-        _ = exec.stop(child, :term, reset_grace)
+        signal_and_wait(child, :term)
+        signal_and_wait(child, :kill)
         fail Interrupted {}
       }
       :closed | :malformed => panic("a reset is waited for until it ends, and no longer")
     }
   }
+}
+
+// This isn't `exec.stop`, which would warn of leftovers if the command had just exited by itself.
+fn signal_and_wait(child: exec.Child, signal: unix.SignalKind) {
+  _ = Exec.signal(child, signal, group: true)
+  _ = tasks.uncanceled(reset_grace, () => Exec.wait_without_reaping(child))
 }
 
 fn read_to_end(child: exec.Child, output: net.ConnId) -> LastLine {

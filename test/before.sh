@@ -99,6 +99,21 @@ before sleep 1.5
 before sh -c "sleep 600 & echo $! > pids; setsid sleep 600 & echo $! >> pids"' --show 12x3
 expect_gone
 
+# The other jobs' commands are stopped in silence, whether they have just exited or ignore SIGTERM.
+echo 'sleep 600 & echo $! >> pids; echo bad; exit 4' > exits.sh
+cat > stays.sh <<'RESET'
+trap "" TERM; setsid sleep 600 & echo $! $$ >> pids
+if mkdir first; then sleep 0.2; echo bad; exit 4; fi
+wait
+RESET
+for reset in exits.sh stays.sh; do
+  try "sizes 13x3 14x3 15x3 16x3 17x3 18x3
+before sh $reset" --jobs 8
+  test "$status" = 2 && test ! -s out || give_up
+  test "$(cat err)" = 'everysize: plan:4: the command exited with code 4: bad' || give_up
+  expect_gone
+done
+
 # A command that asks at the tester's terminal fails, in one line, and isn't waited for.
 printf 'run sh app.sh\nsizes 12x3 20x3\nbefore sh -c "read -r _ < /dev/tty"\n' > asking
 printf 'run "%s" asking\nsizes 12x3 20x3\ntimeout 1m\nwait never\n' "$PROGRAM" > plan
