@@ -102,10 +102,17 @@ fn read_to_end(child: exec.Child, output: net.ConnId) -> LastLine {
     had_ended = Exec.has_ended(child)
     var bytes = List<u8>()
     match tasks.limit_waits(output_patience, () => Net.read(output, edit bytes, largest_read)) {
-      :ok(_) => last_line.add(bytes)
-      :timed_out | :canceled => if had_ended { break }
+      :ok(_) => {}
       :closed | :malformed => break
+
+      // A timeout may only mean that other trials kept this one waiting.
+      :timed_out | :canceled => {
+        _ = Net.read_some(output, edit bytes, largest_read)
+        if had_ended and bytes.is_empty() { break }
+      }
     }
+
+    last_line.add(bytes)
   }
 
   last_line

@@ -99,6 +99,20 @@ before sleep 1.5
 before sh -c "sleep 600 & echo $! > pids; setsid sleep 600 & echo $! >> pids"' --show 12x3
 expect_gone
 
+# Output that's held open by a process that the command didn't start isn't waited for either.
+(
+  until [ -s owner ]; do sleep 0.05; done
+  exec 3> "/proc/$(cat owner)/fd/1"
+  touch held
+  exec sleep 600
+) > /dev/null 2>&1 &
+holder=$!
+trap 'kill "$holder"' EXIT
+fails 'before sh -c "echo $$ > owner; until [ -e held ]; do sleep 0.3; done; echo bad; exit 4"' \
+  '3: the command exited with code 4: bad'
+kill "$holder"
+trap - EXIT
+
 # The other jobs' commands are stopped in silence, whether they have just exited or ignore SIGTERM.
 echo 'sleep 600 & echo $! >> pids; echo bad; exit 4' > exits.sh
 cat > stays.sh <<'RESET'
