@@ -2,6 +2,7 @@
 
 ## Open questions about the spec
 - Should a `before` command have a time limit? None is given, and `timeout` is for screens, so a slow reset is waited for. One that never ends holds the tester up until Ctrl-C. Rule 7 is taken to be about the `run` line's program.
+- May a `before` command leave a server running for my program? The ticket doesn't say. For now whatever it leaves is killed when it exits, so that nothing goes on changing the data after the start, or outlives the tester.
 
 ## Rules that must always hold
 1. A size that wasn't tried to the end is never shown as passing.
