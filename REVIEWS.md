@@ -65,3 +65,37 @@ README.md or NOTES.md allows each of these. Each was tried, and could hurt a use
 - A server that a `before` command starts is killed without a word, and the program then runs without it. So a failed setup would look like the program's fault.
 - With `--jobs 6`, `before` and a shared file, 2 of 6 sizes were VARIES, and the report's advice for that is to mark the cells changeable. Should `before` with `--jobs` get a warning?
 - A screen with only changeable cells is blank. So a program that draws only on row 1 is UNSETTLED at every size under `changeable rows 1`.
+
+## 2027-01-07, a second review, at commit 77d8c9a
+The program is the same as in the review above, whose bugs and gaps weren't tried again.
+
+Tried, with the built program: programs behind scripts, a shell, `script` and tmux; ones that leave helpers or open /dev/tty late; 160 programs that draw random Unicode and terminal commands while they're resized, down to 1x1; tab stops, scroll regions, wrapping and leaving the alternate screen after a resize; curses with wide text and colors; full redraws at 10 to 120 frames a second; the variables, limits and signals that a program inherits; a plan from a pipe or a link, or with a byte order mark and CR LF; `nohup` and a full disk; about 200 runs with 64 descriptors; and Ctrl-C in a plan of 94,276 sizes. There was no panic or leak, and one new bug.
+
+### Bugs
+**6. A program that's started by a script gets SIGHUP twice, and loses its data.**
+- Input: `run ./start.sh` and `sizes 20x5 30x6`, with `milk` in the file `tasks`. start.sh is `#!/bin/sh` and then `python3 todo.py`, and todo.py saves when its window closes:
+
+      import signal, sys
+      signal.signal(signal.SIGHUP, lambda *_: sys.exit())
+      tasks = open('tasks').read()
+      try:
+          print('Tasks:', tasks, flush=True)
+          while True: signal.pause()
+      finally:
+          with open('tasks', 'w') as file: file.write(tasks)
+
+- Right: both sizes pass, and `tasks` still has `milk`. The program saves at once and draws nothing as it closes, so this isn't bug 3. Closing its window in tmux kept the file in 20 tries of 20, with the same script. NOTES.md says "At the end of a run the program gets SIGHUP", and the `before` ticket says "My program saves when its window closes".
+- Seen: `tasks` is empty afterwards. 20x5 is VARIES, with advice to mark the lost task's cells changeable, and 30x6 passes on the empty list. `--show 20x5` emptied the file in 20 tries of 20, with exit code 0 and no warning. With `run python3 todo.py`, or `exec` in the script, it was kept every time.
+- A program that counted its signals behind `sh -c` got two SIGHUPs in each of 6 runs. A Node program that saves in `process.once('SIGHUP', …)` missed its save in 20 of 40 runs behind a script, and in none of 20 in tmux.
+
+### Known gaps, for the owner to decide
+README.md or NOTES.md allows each of these, or leaves it open. Each was tried, and could hurt a user.
+- A new try alone erases a crash. With `--jobs 3`, a size's first start never settled and its next one crashed. The new try passed, and the report had only passes, with exit code 0. Should a crash in the first try be kept, or at least mentioned?
+- A program that spins forever after its first resize passes, if what it had drawn still looks right and no `then` follows. Nothing says that it was still at work at the timeout.
+- A sound program that waits 250 ms for resizing to end before it redraws gets FAIL at every size. The report doesn't suggest a longer `quiet`.
+- Matching by code points makes `absent` pass on a label that's in plain view: `absent ⚠` on `⚠️`, `absent Error` if a zero-width space follows the word, and `absent café` if the accent is a separate mark. README.md only gives the case where `visible` fails, which a user would notice.
+- `aligned left Save "Save as"` passes wherever the Save button is, since `Save` is also found inside `Save as`.
+- A program whose cursor jumps out of its input field after a resize passes, since the cursor isn't compared.
+- Wrapping the main screen again drops the plain spaces at a line's end, which tmux keeps. So a program that prints a line padded to 30 columns and then `next`, and never redraws, gets FAIL at 10x12 with `sizes 10x12 30x12`.
+- If the command is missing for a moment, as during a rebuild, the tester stops with exit code 2. The findings at the sizes that were finished are lost.
+- A plan that passes can print "Exec: a child started with group: :tree exited, and the processes that it left running were killed…" on standard error, which means little to a user. `run sh -c "nohup sleep 20 >/dev/null 2>&1 & printf hi; exec sleep 9"` does.
