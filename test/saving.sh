@@ -47,3 +47,45 @@ passes "$behind_script
 before test ! -e lock
 visible Tasks" 20x5
 test ! -e lock
+
+# This one draws more than a terminal holds before it removes its lock.
+cat > app.py <<'APP'
+import os, signal
+if os.path.exists('lock'): exit('already running')
+open('lock', 'w').close()
+def draw(*_):
+    columns, rows = os.get_terminal_size()
+    cells = '\x1b[48;2;20;30;90m ' * columns * rows
+    print(f'\x1b[?1049h\x1b[H{cells}\x1b[HTasks', end='', flush=True)
+def close(*_):
+    try: draw()
+    finally: os.remove('lock'); os._exit(0)
+signal.signal(signal.SIGHUP, close)
+signal.pthread_sigmask(signal.SIG_BLOCK, [signal.SIGWINCH])
+while True:
+    draw()
+    signal.sigwaitinfo([signal.SIGWINCH])
+APP
+passes 'run python3 app.py
+sizes 80x24 100x30
+visible Tasks' 100x30
+test ! -e lock
+
+# This one only leaves when its input ends.
+cat > app.sh <<'APP'
+mkdir lock || exit 1
+trap '' HUP
+printf Tasks
+cat > /dev/null
+rmdir lock
+APP
+passes 'run sh app.sh
+sizes 20x5 30x6
+quiet 100ms
+visible Tasks' 20x5
+test ! -e lock
+
+# What a program leaves behind is killed without a word.
+echo 'nohup sleep 20 > /dev/null 2>&1 & printf hi; exec sleep 9' > app.sh
+passes 'run sh app.sh
+sizes 20x5 30x6' 20x5
