@@ -141,7 +141,12 @@ pub fn Pty.start(command: [Text], window: Window) -> Pty {
 }
 
 // Ends the program as closing its window would, and then kills whatever is left of it.
-pub fn Pty.close(take self) { _ = exec.stop(@child, :hup, hangup_grace) }
+pub fn Pty.close(take self) {
+  // Any SIGHUP is Linux's own. The tester only kills, and only once the terminal has closed.
+  claim before Exec.signal(_, signal, _) { signal == :kill and Net.close called }
+
+  _ = exec.stop(@child, :hup, hangup_grace)
+}
 
 pub Pty is Program {
   fn listen(edit self, patience: Duration) -> Program.listen {
