@@ -20,6 +20,7 @@
 13. Keys under a `then` only go to a window of the size that's reported, after its last resize has settled.
 14. My program never starts unless every `before` command has just succeeded for that start.
 15. A `before` command that fails is never reported as a fault of my program's screens.
+16. A program that saves promptly when a real window closes gets to save here too.
 
 ## Other rules
 - No run leaves the range of sizes that the plan gives, since a program may rightly refuse a smaller window. So nothing grows to the smallest size, and nothing shrinks to the largest.
@@ -49,7 +50,7 @@
 - While its output is still being drawn, a still screen isn't judged until the timeout. That doesn't start the quiet time again.
 - A program that begins each synchronized update within 5 ms of ending the last is judged at the timeout too, on its last finished frame. That takes the usual `ESC[?2026h`, with no other mode in the same command.
 - The terminal is an xterm-256color with a dark background and no scrollback. A resize crops the alternate screen, and wraps the main one again. COLUMNS and LINES are unset.
-- At the end of a run the program gets SIGHUP. It and all that it started are killed within about a second.
+- Every run ends by closing the terminal, also at Ctrl-C or when the program exits by itself. So the program gets one SIGHUP, behind a script too, its input ends and its writes fail. It and all that it started have a second to go, and are then killed without a word.
 - A `before` command gets the tester's variables and an empty input. Whatever it leaves running is killed when it exits, which isn't a failure. It fails if it tries to read my terminal or set its modes, as for a password.
 - A failed `before` command's two outputs count as one, in the order that they were written. A line ends at LF or CR LF, and is blank if it has only whitespace. The last one is given whole, with its control characters escaped, and after a signal too.
 - A `before` command that fails stops the other jobs too, and only the first failure is reported. Sizes that were finished get no report, though a terminal has already shown their verdicts.

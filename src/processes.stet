@@ -18,6 +18,13 @@ pub fn is_any_working(program: Int) -> Bool {
   threads.any(thread => thread.is_working) or threads_from(keeper) != threads
 }
 
+// Its keeper doesn't reap a program until its descendants have gone too. One whose first thread
+// alone has ended looks like a zombie as well.
+pub fn has_exited(program: Int) -> Bool {
+  status = io.read("/proc/{program}/status") catch io.Error(_) { return false }
+  field(status, "State:")?.first() == 'Z' and number(status, "Threads:") == 1
+}
+
 // Processes come and go meanwhile, and one that can't be read doesn't count.
 fn threads_from(root: Int) -> List<Thread> {
   var threads = List<Thread>(), pending: List<Int> = [root]

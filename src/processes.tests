@@ -36,3 +36,9 @@ test "an orphan counts" {
   add_thread(11, 11, "worker", "R")
   expect is_any_working(10)
 }
+
+test "a program has exited once all of its threads have" {
+  (state, threads) = (each("Z (zombie)", "S (sleeping)"), each(1, 2))
+  Fs.files["/proc/10/status"] = concat(["State:\t{state}\nThreads:\t{threads}\n"])
+  expect has_exited(10) == (state == "Z (zombie)" and threads == 1)
+}

@@ -7,21 +7,30 @@ import unix
 import ./last_line { LastLine }
 import ./plan { PlanError, Reset }
 import ./processes
-import ./program { Heard, Interrupted, Program }
+import ./program { Ending, Heard, Interrupted, Program }
 import ./window { Window }
 
 pub data CannotStart { message: Text }
 
 // Input waits in `unsent` until the program makes room, so one that never reads can't block us.
-pub type Pty { child: exec.Child, terminal: net.ConnId, unsent: List<u8> = [] }
+// Once `has_exited` is set, what the program printed last has been heard.
+pub type Pty {
+  child: exec.Child,
+  terminal: net.ConnId,
+  unsent: List<u8> = [],
+  has_exited: Bool = false,
+}
 
 const largest_read = 64 << 10
 
 // A program that floods the terminal with queries, and never reads the replies, loses the rest.
 const most_unsent = 1 << 20
 
-// How long a program has to remove its lock files once its terminal has gone.
+// How long a program has to save and remove its lock files once its terminal has gone.
 const hangup_grace = 1s
+
+// A process that has become another user's may not be killable, so it's only waited for this long.
+const kill_patience = 1s
 
 // How long a reset has to end once it's told to.
 const reset_grace = 1s
@@ -126,7 +135,8 @@ pub fn Pty.start(command: [Text], window: Window) -> Pty {
     input_permit: exec.any_input(),
     columns: window.columns,
     rows: window.rows,
-    group: :tree(0s),
+    // A script goes at once on SIGHUP, and its program has yet to save.
+    group: :tree(hangup_grace),
     settings: [
       exec.EnvVar { name: "TERM", value: "xterm-256color" },
       // Curses believes these over the terminal.
@@ -145,15 +155,39 @@ pub fn Pty.close(take self) {
   // Any SIGHUP is Linux's own. The tester only kills, and only once the terminal has closed.
   claim before Exec.signal(_, signal, _) { signal == :kill and Net.close called }
 
-  _ = exec.stop(@child, :hup, hangup_grace)
+  @hang_up()
+  _ = tasks.uncanceled(kill_patience, () => reap(@child))
+}
+
+// Linux sends SIGHUP to the process that we started, and when that exits, to those that it had in
+// the foreground. Their input ends, and their writes fail.
+fn Pty.hang_up(self) {
+  Net.close(@terminal)
+  _ = tasks.uncanceled(hangup_grace, () => Exec.wait_without_reaping(@child))
+  _ = Exec.signal(@child, :kill, group: true)
+}
+
+// Returns none if the wait is cut short, or if the child has been reaped already.
+fn reap(child: exec.Child) -> Ending? {
+  // The runtime warns of leftover processes unless it's asked about them ahead of the last wait.
+  _ = try exec.wait_and_kill_leftovers(child)
+  match exec.wait_for_end(child) {
+    :exited(code) => :exited(code)
+    :killed(signal) => :killed(signal)
+    :gone | :timed_out => none
+  }
 }
 
 pub Pty is Program {
   fn listen(edit self, patience: Duration) -> Program.listen {
+    if @has_exited { return :ok(@end()) }
     @flush()
     var bytes = List<u8>()
     result = tasks.limit_waits(patience, () => Net.read(@terminal, edit bytes, largest_read))
     if tasks.is_canceled() { return :ok(:interrupted) }
+
+    // What a program leaves running may keep its terminal open after it has gone.
+    @has_exited = processes.has_exited(Exec.pid(@child))
 
     // This also runs after a timeout, which may only mean that other trials kept this one waiting.
     while bytes.size < largest_read
@@ -161,6 +195,7 @@ pub Pty is Program {
       and count > 0 {}
 
     if not bytes.is_empty() { return :ok(:output(bytes)) }
+    if @has_exited { return :ok(@end()) }
     :ok(if result is :closed | :malformed { @wait_for_end(patience) } else { :silence })
   }
 
@@ -186,10 +221,12 @@ fn Pty.flush(edit self) {
 
 // A program may close its terminal and carry on, which looks like silence.
 fn Pty.wait_for_end(self, patience: Duration) -> Heard {
-  match tasks.limit_waits(patience, () => exec.wait_for_end(@child)) {
-    :exited(code) => :ended(:exited(code))
-    :killed(signal) => :ended(:killed(signal))
-    :timed_out => :silence
-    :gone => panic("a trial stops listening once its program has ended")
-  }
+  has_ended = tasks.limit_waits(patience, () => Exec.wait_without_reaping(@child)) == :exited
+  if has_ended { @end() } else { :silence }
+}
+
+// A window closes when its program exits, so what that has left running gets to save too.
+fn Pty.end(self) -> Heard {
+  @hang_up()
+  if reap(@child) is some(ending) { :ended(ending) } else { :interrupted }
 }

@@ -42,3 +42,12 @@ APP
 check 'sizes 20x5 30x6' 1 'killed by signal 9' <<'APP'
 printf hi; sleep 60 & kill -KILL $$
 APP
+
+# Its end is seen at once, even if a helper keeps its terminal open or floods it.
+for helper in 'sleep 60' 'yes ""'; do
+  printf 'trap "" HUP; printf hi; %s & exit 3\n' "$helper" > app.sh
+  printf 'run sh app.sh\nsizes 20x5 30x6\ntimeout 900ms\n' > plan
+  if "$PROGRAM" plan --show 20x5 > out 2> err || ! grep -q 'exited with code 3' out || [ -s err ]; then
+    echo "with the helper $helper, it printed:"; cat out err; exit 1
+  fi
+done
