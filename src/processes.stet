@@ -1,21 +1,46 @@
-// Asks Linux whether a program is at work or waiting. One that's at work may be about to draw,
-// however long its screen has been still, as often happens on a loaded machine.
+// Asks Linux whether a program is at work, waiting or gone. One that's at work may be about to
+// draw, however long its screen has been still, as often happens on a loaded machine.
 import io
 
 // A thread as Linux showed it. `switches` goes up whenever it leaves the processor.
-data Thread { id: Text, is_working: Bool, switches: (Int?, Int?) }
+data Thread { id: Text, state: u8?, session: Int?, switches: (Int?, Int?) }
+
+fn Thread.is_working(self) -> Bool { @state is some('R' | 'D') }
 
 // Whether any thread of this program or its descendants is running, ready to run or using a disk.
-// It has to have been started as a tree, so that its parent is a keeper of its own, which adopts
-// its orphans.
 pub fn is_any_working(program: Int) -> Bool {
-  status = io.read("/proc/{program}/status") catch io.Error(_) { return false }
-  keeper = number(status, "PPid:") else return false
+  keeper = keeper_of(program) else return false
 
   // Threads are read one at a time, so work that passes between them can slip past one reading.
   // They were all asleep at once only if a second reading finds that none has run, come or gone.
   threads = threads_from(keeper)
-  threads.any(thread => thread.is_working) or threads_from(keeper) != threads
+  threads.any(thread => thread.is_working()) or threads_from(keeper) != threads
+}
+
+// A program and its descendants, as they were just before its terminal closed.
+pub type Family { program: Int, keeper: Int, threads: List<Thread> }
+
+pub fn Family.of(program: Int) -> Family? {
+  keeper = try keeper_of(program)
+  Family { program, keeper, threads: threads_from(keeper) }
+}
+
+// Whether all that's left is daemons that have slept through the closing. One that has woken or
+// started since may be saving, and so may anything in the terminal's own session.
+pub fn Family.has_gone(self) -> Bool {
+  threads = threads_from(@keeper)
+  are_all_done = threads.all(thread => {
+    is_asleep = not thread.is_working() and @threads.has(thread)
+    thread.id == "{@keeper}" or thread.state == 'Z' or (is_asleep and thread.session != @program)
+  })
+
+  are_all_done and threads_from(@keeper) == threads
+}
+
+// A program that's started as a tree has a parent of its own, which adopts its orphans.
+fn keeper_of(program: Int) -> Int? {
+  status = io.read("/proc/{program}/status") catch io.Error(_) { return none }
+  number(status, "PPid:")
 }
 
 // Its keeper doesn't reap a program until its descendants have gone too. One whose first thread
@@ -34,7 +59,8 @@ fn threads_from(root: Int) -> List<Thread> {
       status = io.read("{folder}/status") catch io.Error(_) { continue }
       threads.push(Thread {
         id,
-        is_working: field(status, "State:")?.first() is some('R' | 'D'),
+        state: field(status, "State:")?.first(),
+        session: number(status, "NSsid:"),
         switches: (
           number(status, "voluntary_ctxt_switches:"),
           number(status, "nonvoluntary_ctxt_switches:"),
@@ -55,4 +81,8 @@ fn field(status: [u8], name: Str) -> [u8]? {
   line[name.size..].trim()
 }
 
-fn number(status: [u8], name: Str) -> Int? { (try field(status, name)).to_int() }
+// In a container, an id may be followed by those that it has further inside.
+fn number(status: [u8], name: Str) -> Int? {
+  value = try field(status, name)
+  (try value.words().first()).to_int()
+}

@@ -42,3 +42,28 @@ test "a program has exited once all of its threads have" {
   Fs.files["/proc/10/status"] = concat(["State:\t{state}\nThreads:\t{threads}\n"])
   expect has_exited(10) == (state == "Z (zombie)" and threads == 1)
 }
+
+// Process 11 is an orphan of the program's, whose own session is 10.
+fn add_orphan(state: Str, session: Str, switches: Int) {
+  add_keeper(orphans: "11 ")
+  add_thread(11, 11, "helper", "{state}\nNSsid:\t{session}\nvoluntary_ctxt_switches:\t{switches}")
+}
+
+test "a program has gone once all that's left has slept on, outside its session" {
+  (state, session, switches) = (each("S", "R"), each("10", "10\t2", "11"), each(5, 6))
+  add_orphan(state, session, 5)
+  add_thread(10, 10, "sh", "S\nNSsid:\t10")
+  family = Family.of(10) else panic("it has a keeper")
+  expect not family.has_gone()
+
+  add_thread(10, 10, "sh", "Z\nNSsid:\t10")
+  add_orphan(state, session, switches)
+  expect family.has_gone() == (state == "S" and session == "11" and switches == 5)
+}
+
+test "a daemon that was started during the closing is waited for" {
+  add_keeper()
+  family = Family.of(10) else panic("it has a keeper")
+  add_orphan("S", "11", 5)
+  expect not family.has_gone()
+}

@@ -6,7 +6,7 @@ import tasks
 import unix
 import ./last_line { LastLine }
 import ./plan { PlanError, Reset }
-import ./processes
+import ./processes { Family }
 import ./program { Ending, Heard, Interrupted, Program }
 import ./window { Window }
 
@@ -28,6 +28,9 @@ const most_unsent = 1 << 20
 
 // How long a program has to save and remove its lock files once its terminal has gone.
 const hangup_grace = 1s
+
+// A daemon that sleeps for this long after the terminal has gone is taken to have nothing to save.
+const daemon_grace = 200ms
 
 // A process that has become another user's may not be killable, so it's only waited for this long.
 const kill_patience = 1s
@@ -162,9 +165,21 @@ pub fn Pty.close(take self) {
 // Linux sends SIGHUP to the process that we started, and when that exits, to those that it had in
 // the foreground. Their input ends, and their writes fail.
 fn Pty.hang_up(self) {
+  family = as_cleanup(() => Family.of(Exec.pid(@child)))
   Net.close(@terminal)
-  _ = tasks.uncanceled(hangup_grace, () => Exec.wait_without_reaping(@child))
+  tasks.uncanceled(hangup_grace, () => @wait_until_gone(family))
   _ = Exec.signal(@child, :kill, group: true)
+}
+
+fn Pty.wait_until_gone(self, family: Family?) {
+  while not @ends_within(daemon_grace) {
+    if family?.has_gone() == true or tasks.is_canceled() { return }
+  }
+}
+
+// Whether the program and all that it started have gone.
+fn Pty.ends_within(self, patience: Duration) -> Bool {
+  tasks.limit_waits(patience, () => Exec.wait_without_reaping(@child)) is :exited | :closed
 }
 
 // Returns none if the wait is cut short, or if the child has been reaped already.
@@ -195,8 +210,10 @@ pub Pty is Program {
       and count > 0 {}
 
     if not bytes.is_empty() { return :ok(:output(bytes)) }
-    if @has_exited { return :ok(@end()) }
-    :ok(if result is :closed | :malformed { @wait_for_end(patience) } else { :silence })
+
+    // A program may close its terminal and carry on, which looks like silence.
+    has_ended = @has_exited or (result is :closed | :malformed and @ends_within(patience))
+    :ok(if has_ended { @end() } else { :silence })
   }
 
   fn send(edit self, input: [u8]) {
@@ -217,12 +234,6 @@ fn Pty.flush(edit self) {
   if not @unsent.is_empty() and Net.write_some(@terminal, @unsent) is :sent(count) {
     @unsent.remove_range(0, count)
   }
-}
-
-// A program may close its terminal and carry on, which looks like silence.
-fn Pty.wait_for_end(self, patience: Duration) -> Heard {
-  has_ended = tasks.limit_waits(patience, () => Exec.wait_without_reaping(@child)) == :exited
-  if has_ended { @end() } else { :silence }
 }
 
 // A window closes when its program exits, so what that has left running gets to save too.

@@ -89,3 +89,18 @@ test ! -e lock
 echo 'nohup sleep 20 > /dev/null 2>&1 & printf hi; exec sleep 9' > app.sh
 passes 'run sh app.sh
 sizes 20x5 30x6' 20x5
+
+# The next start waits for the program, but not out the second for a daemon that sleeps on. The
+# shortest gap is the one that a busy machine has added least to.
+cat > app.sh <<'APP'
+if [ -e closed ]; then echo $(($(date +%s%3N) - $(cat closed))) >> gaps; fi
+setsid sleep 60 & echo $! >> pids
+trap 'date +%s%3N > closed; exit' HUP
+printf hi; sleep 60 & wait
+APP
+passes 'run sh app.sh
+sizes 20x5 30x6' 20x5
+test "$(sort -n gaps | head -n 1)" -lt 700
+for pid in $(cat pids); do
+  if kill -0 "$pid" 2> /dev/null; then echo "$pid is still running"; exit 1; fi
+done
