@@ -51,6 +51,7 @@
 - A program that begins each synchronized update within 5 ms of ending the last is judged at the timeout too, on its last finished frame. That takes the usual `ESC[?2026h`, with no other mode in the same command.
 - The terminal is an xterm-256color with a dark background and no scrollback. A resize crops the alternate screen, and wraps the main one again. COLUMNS and LINES are unset.
 - Every run ends by closing the terminal, also at Ctrl-C or when the program exits by itself. So the program gets one SIGHUP, behind a script too, its input ends and its writes fail. It and all that it started have a second to go, and are then killed without a word.
+- A script that traps SIGHUP and goes on waiting keeps it from its program, as in a real window. Such a script is killed after the second, and the program then gets its SIGHUP and half a second more.
 - Once the program has gone, a daemon of its own that has slept through the first 200 ms of the closing isn't waited for. A helper that's still in the terminal's session, as under `nohup`, gets the whole second, since it may be the program behind a script.
 - A `before` command gets the tester's variables and an empty input. Whatever it leaves running is killed when it exits, which isn't a failure. It fails if it tries to read my terminal or set its modes, as for a password.
 - A failed `before` command's two outputs count as one, in the order that they were written. A line ends at LF or CR LF, and is blank if it has only whitespace. The last one is given whole, with its control characters escaped, and after a signal too.

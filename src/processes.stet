@@ -3,7 +3,14 @@
 import io
 
 // A thread as Linux showed it. `switches` goes up whenever it leaves the processor.
-data Thread { id: Text, state: u8?, session: Int?, switches: (Int?, Int?) }
+data Thread {
+  process: Int,
+  id: Text,
+  state: u8?,
+  session: Int?,
+  ignores_hangup: Bool,
+  switches: (Int?, Int?),
+}
 
 fn Thread.is_working(self) -> Bool { @state is some('R' | 'D') }
 
@@ -31,10 +38,17 @@ pub fn Family.has_gone(self) -> Bool {
   threads = threads_from(@keeper)
   are_all_done = threads.all(thread => {
     is_asleep = not thread.is_working() and @threads.has(thread)
-    thread.id == "{@keeper}" or thread.state == 'Z' or (is_asleep and thread.session != @program)
+    thread.process == @keeper or thread.state == 'Z' or (is_asleep and thread.session != @program)
   })
 
   are_all_done and threads_from(@keeper) == threads
+}
+
+// Whether SIGHUP would mean anything to one of the processes that the program has in its session.
+pub fn Family.has_listeners(self) -> Bool {
+  threads_from(@keeper).any(thread => {
+    thread.process != @program and thread.session == @program and not thread.ignores_hangup
+  })
 }
 
 // A program that's started as a tree has a parent of its own, which adopts its orphans.
@@ -58,9 +72,11 @@ fn threads_from(root: Int) -> List<Thread> {
       folder: Path = "/proc/{process}/task/{id}"
       status = io.read("{folder}/status") catch io.Error(_) { continue }
       threads.push(Thread {
+        process,
         id,
         state: field(status, "State:")?.first(),
         session: number(status, "NSsid:"),
+        ignores_hangup: has_hangup(field(status, "SigIgn:")),
         switches: (
           number(status, "voluntary_ctxt_switches:"),
           number(status, "nonvoluntary_ctxt_switches:"),
@@ -85,4 +101,9 @@ fn field(status: [u8], name: Str) -> [u8]? {
 fn number(status: [u8], name: Str) -> Int? {
   value = try field(status, name)
   (try value.words().first()).to_int()
+}
+
+// A set of signals is a number in hex, whose lowest bit is SIGHUP.
+fn has_hangup(signals: [u8]?) -> Bool {
+  signals?.last()?.to_digit(16) is some(digit) and digit % 2 == 1
 }

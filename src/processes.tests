@@ -67,3 +67,10 @@ test "a daemon that was started during the closing is waited for" {
   add_orphan("S", "11", 5)
   expect not family.has_gone()
 }
+
+test "SIGHUP is only worth passing on to a process in the session that doesn't ignore it" {
+  (session, ignored) = (each("10", "11"), each("0000000000001006", "800000000000100b"))
+  add_orphan("S\nSigIgn:\t{ignored}", session, 5)
+  add_thread(10, 10, "sh", "S\nNSsid:\t10")
+  expect Family.of(10)?.has_listeners() == (session == "10" and ignored.ends_with("6"))
+}

@@ -29,6 +29,9 @@ const most_unsent = 1 << 20
 // How long a program has to save and remove its lock files once its terminal has gone.
 const hangup_grace = 1s
 
+// How long it has if its script has kept SIGHUP from it for all of that time.
+const late_hangup_grace = 500ms
+
 // A daemon that sleeps for this long after the terminal has gone is taken to have nothing to save.
 const daemon_grace = 200ms
 
@@ -157,6 +160,7 @@ pub fn Pty.start(command: [Text], window: Window) -> Pty {
 pub fn Pty.close(take self) {
   // Any SIGHUP is Linux's own. The tester only kills, and only once the terminal has closed.
   claim before Exec.signal(_, signal, _) { signal == :kill and Net.close called }
+  claim before ProcessControl.signal(_, signal) { signal == :kill and Net.close called }
 
   @hang_up()
   _ = tasks.uncanceled(kill_patience, () => reap(@child))
@@ -165,9 +169,17 @@ pub fn Pty.close(take self) {
 // Linux sends SIGHUP to the process that we started, and when that exits, to those that it had in
 // the foreground. Their input ends, and their writes fail.
 fn Pty.hang_up(self) {
-  family = as_cleanup(() => Family.of(Exec.pid(@child)))
+  program = Exec.pid(@child)
+  family = as_cleanup(() => Family.of(program))
   Net.close(@terminal)
   tasks.uncanceled(hangup_grace, () => @wait_until_gone(family))
+
+  // A script that traps SIGHUP waits for its program, which only gets one once the script has gone.
+  if as_cleanup(() => not processes.has_exited(program) and family?.has_listeners() == true) {
+    _ = ProcessControl.signal(program, :kill)  // Exec.signal would kill the whole tree.
+    tasks.uncanceled(late_hangup_grace, () => @wait_until_gone(family))
+  }
+
   _ = Exec.signal(@child, :kill, group: true)
 }
 

@@ -54,5 +54,6 @@ check 'sh -c "$app; :"; :' 1
 check '$app | cat' 1
 check 'set -m; $app; :' 1
 check 'trap "kill -HUP \$!; wait" HUP; $app < /dev/tty & wait' 1
+check 'trap : HUP; $app; :' 1 signaled
 check 'setsid -w $app; :' 0 reads
 exit $status
