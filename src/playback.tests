@@ -16,13 +16,15 @@ pub data Spell { from: Duration, until: Duration }
 
 pub fn Spell.has(self, at: Duration) -> Bool { @from <= at < @until }
 
-// `inputs` and `resizes` have what was done to the program, and when.
+// `inputs` and `resizes` have what was done to the program, and when. Each cue takes the tester
+// `reading_time`, and a program whose cues are waiting to be read sleeps, as a real one does.
 pub type Playback {
   cues: List<Cue>,
   start: MonotonicTime,
   is_busy: Bool,
   stall: Stall?,
   work: List<Spell>,
+  reading_time: Duration,
   pub readonly inputs: List<(Text, Duration)> = [],
   pub readonly resizes: List<(Window, Duration)> = [],
 }
@@ -33,8 +35,16 @@ pub fn Playback.new(
   is_busy: Bool = false,
   stall: Stall? = none,
   work: [Spell] = [],
+  reading_time: Duration = 0s,
 ) -> Playback {
-  Playback { cues: cues.sorted_by(cue => cue.at), start: Clock.monotonic(), is_busy, stall, work }
+  Playback {
+    cues: cues.sorted_by(cue => cue.at),
+    start: Clock.monotonic(),
+    is_busy,
+    stall,
+    work,
+    reading_time,
+  }
 }
 
 fn Playback.stall_if_due(edit self, is_before_looking: Bool) {
@@ -51,7 +61,9 @@ pub Playback is Program {
     wait = if @cues.first() is some(cue) { @start + cue.at - Clock.monotonic() } else { forever }
     if tasks.sleep(wait.clamp(0s, patience)) is not :woke { return :ok(:interrupted) }
     @stall_if_due(is_before_looking: false)
-    :ok(if wait <= patience { @cues.remove(0).heard } else { Heard.silence })
+    if wait > patience { return :ok(:silence) }
+    if @reading_time > 0s { _ = tasks.sleep(@reading_time) }
+    :ok(@cues.remove(0).heard)
   }
 
   fn send(edit self, input: [u8]) {

@@ -412,6 +412,83 @@ test "time in which the tester was stalled isn't taken for rest after work" (
   expect played([prints(1190ms, "1")], way: :preview, stall: stall, work: work).0 == "App1"
 }
 
+// A redraw that's written all at once. Each stretch repeats what's on the screen for some pieces,
+// and then counts up on it. A piece takes the tester `pace` to read.
+data Redraw { stretches: Stretches, pace: Pace }
+type Stretches = List<Moment> where 1 <= it.size <= 4
+type Pace = Int where 1 <= it <= 40
+
+fn Redraw.cues(self, at: Duration) -> List<Cue> {
+  var cues = List<Cue>()
+  for index, length in @stretches {
+    cues.grow_by(length, prints(at, "\rApp"))
+    cues.push(prints(at, "\rApp{index + 1}"))
+  }
+
+  cues
+}
+
+fn Redraw.length(self) -> Duration { 1ms * @pace * @cues(0s).size }
+
+// Returns the summary of a run whose last wait is answered by `answer`, given when that begins.
+fn answered(prompt: Prompt, lines: Str, pace: Pace, answer: fn(Duration) -> List<Cue>) -> Text {
+  sim.set_max_delay(0ms)
+  script = plan.parse("run app\nsizes 1x1 2x2\n{lines}\n{prompt.line}").script
+  route = Route { way: :preview, windows: prompt.sizes.words().map(size) }
+  var idle = Playback([prints(0s, "App")], reading_time: 1ms * pace)
+  _ = with Program = edit idle { run(script, route) }
+  start = idle.inputs.first()?.1 else (idle.resizes.first()?.1 else 0s)
+  cues = [prints(0s, "App")] + answer(start)
+  with Program = Playback(cues, reading_time: 1ms * pace) { summary(run(script, route)) }
+}
+
+test "a redraw that has no pause is judged whole, however slowly it's read" (
+  redraw: Redraw,
+  prompt: Prompt,
+  quiet_steps: Steps,
+) {
+  lines = "quiet {50ms * quiet_steps}\ntimeout 10s"
+  expect answered(prompt, lines, redraw.pace, start => redraw.cues(start + 1ms))
+    == "App{redraw.stretches.size}"
+}
+
+// No stretch here is as long as the timeout, which would be like a still screen that's redrawn.
+test "a redraw that outlasts the timeout is unsettled, and never judged partway" (
+  redraw: Redraw,
+  prompt: Prompt,
+  quiet_steps: Steps,
+) {
+  timeout = 1ms * redraw.pace * 32 + 50ms * quiet_steps + 100ms
+  lines = "quiet {50ms * quiet_steps}\ntimeout {timeout}"
+  shown = answered(prompt, lines, redraw.pace, start => redraw.cues(start + 1ms))
+  expect shown == "App{redraw.stretches.size}" or shown.starts_with("restless")
+  if redraw.length() > timeout + 150ms { expect shown.starts_with("restless") }
+}
+
+test "the time spent on a frame from before a resize isn't taken for stillness after it" (
+  length: Moment,
+  pace: Pace,
+) {
+  shown = answered(:resize, "", pace, start => {
+    next_frame = start + 1ms * pace * length + 16ms
+    List.filled(length, prints(start + 1ms, "\rApp")) + [prints(next_frame, "1")]
+  })
+
+  expect shown == "App1"
+}
+
+test "a still screen that's redrawn all the time is judged, by the timeout if it never pauses" {
+  (gap, longest) = each((0ms, 5100ms), (2ms, 250ms), (16ms, 250ms))
+  cues = List.filled_by(6000, at => prints(gap * at, "\rApp"))
+  sim.set_max_delay(0ms)
+  start = Clock.monotonic()
+  outcomes = with Program = Playback(cues, reading_time: 1ms) {
+    run(Script {}, Route { way: :preview, windows: [size("8x1")] })
+  }
+
+  expect summary(outcomes) == "App" and Clock.monotonic() - start < longest
+}
+
 // Its output is always ready, so listening to it never waits. It ends after a while, in case the
 // tester doesn't stop.
 type Firehose { reads: Int = 0 }
