@@ -76,4 +76,8 @@ pub FakeApp is Program {
   }
 
   fn is_working(self) -> Program.is_working { :ok(@flaw == :slow_redraw and not @queue.is_empty()) }
+
+  fn has_unheard(self) -> Bool {
+    @queue.first() is some((due, _)) and due <= Clock.monotonic()
+  }
 }

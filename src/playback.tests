@@ -75,4 +75,8 @@ pub Playback is Program {
   fn is_working(self) -> Program.is_working {
     :ok(@is_busy or @work.any(spell => spell.has(Clock.monotonic() - @start)))
   }
+
+  fn has_unheard(self) -> Bool {
+    @cues.first() is some(Cue { at, heard: :output(_) }) and @start + at <= Clock.monotonic()
+  }
 }

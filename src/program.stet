@@ -14,4 +14,7 @@ pub port Program {
   send(input: [u8])
   resize(window: Window)
   is_working() within forever -> Bool
+
+  // Whether output is waiting for the next `listen`. A program may be asleep only for that reason.
+  has_unheard() -> Bool
 }

@@ -13,11 +13,13 @@ import ./window { Window }
 pub data CannotStart { message: Text }
 
 // Input waits in `unsent` until the program makes room, so one that never reads can't block us.
-// Once `has_exited` is set, what the program printed last has been heard.
+// `unheard` has been read ahead. Once `has_exited` is set, what the program printed last has been
+// heard.
 pub type Pty {
   child: exec.Child,
   terminal: net.ConnId,
   unsent: List<u8> = [],
+  unheard: List<u8> = [],
   has_exited: Bool = false,
 }
 
@@ -209,8 +211,9 @@ pub Pty is Program {
   fn listen(edit self, patience: Duration) -> Program.listen {
     if @has_exited { return :ok(@end()) }
     @flush()
-    var bytes = List<u8>()
-    result = tasks.limit_waits(patience, () => Net.read(@terminal, edit bytes, largest_read))
+    var bytes = replace(edit @unheard, [])
+    wait = if bytes.is_empty() { patience } else { 0s }
+    result = tasks.limit_waits(wait, () => Net.read(@terminal, edit bytes, largest_read))
     if tasks.is_canceled() { return :ok(:interrupted) }
 
     // What a program leaves running may keep its terminal open after it has gone.
@@ -240,6 +243,11 @@ pub Pty is Program {
   }
 
   fn is_working(self) -> Program.is_working { :ok(processes.is_any_working(Exec.pid(@child))) }
+
+  fn has_unheard(edit self) -> Bool {
+    if @unheard.is_empty() { _ = Net.read_some(@terminal, edit @unheard, largest_read) }
+    not @unheard.is_empty()
+  }
 }
 
 fn Pty.flush(edit self) {

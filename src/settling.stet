@@ -44,6 +44,10 @@ fn Watch.is_quiet_time_up(self, quiet: Duration, now: Duration) -> Bool {
   @is_still(quiet, now) and now - @worked_until >= quiet
 }
 
+pub fn Watch.has_rested(self, quiet: Duration, now: Duration) -> Bool {
+  not @is_working and @is_quiet_time_up(quiet, now)
+}
+
 // Work that begins and ends within the quiet time is never asked about. If it started that time
 // again, a program that animates a changeable region would always be held until the timeout.
 pub fn Watch.needs_state(self, quiet: Duration, now: Duration) -> Bool {
@@ -63,18 +67,28 @@ pub fn Watch.see_state(edit self, is_working: Bool, now: Duration) {
   @is_working = is_working
 }
 
+// Output that's under way as a wait begins may be a frame from before it. The program can only turn
+// to its key or its new size once that's been read, so it counts as work.
+pub fn Watch.see_first_output(edit self, now: Duration) {
+  claim identical(self, Watch { ..old self, worked_until: max(old @worked_until, now) })
+
+  @worked_until = max(@worked_until, now)
+}
+
 // What's known about a program's output, apart from its screen.
 pub data Activity {
   // It's partway through a frame, so the last screen that was seen is stale.
   drawing_since: Duration?,
-  has_unshown: Bool,  // Some isn't on the screen yet, and may change it.
+  has_unshown: Bool,  // Some isn't on the screen yet, or is still coming, and may change it.
 }
 
 pub type Progress = waiting | settled | never_settled
 
 // A program that hasn't rested gets until the timeout to draw. A still screen is judged then, since
 // some programs poll for keys without ever sleeping. One that animates a changeable region may be
-// partway through a frame at just that moment, so a frame gets its own timeout to end.
+// partway through a frame at just that moment, so a frame gets its own timeout to end. Output that
+// doesn't pause may be a redraw whose changes are yet to come, so the screen has to stay still
+// through a whole timeout of it.
 pub fn Watch.progress(
   self,
   activity: Activity,
@@ -85,9 +99,14 @@ pub fn Watch.progress(
   spec is_quiet = now - @changed_at >= quiet
   spec is_drawing = activity.drawing_since is not none
   spec has_rested = not @is_working and now - @worked_until >= quiet and not activity.has_unshown
-  claim (result == :settled) == (is_quiet and not is_drawing and (has_rested or now >= timeout))
+  spec has_lasted = now - @changed_at >= timeout or now >= timeout + timeout
+  spec is_overdue = now >= timeout and (has_lasted or not activity.has_unshown)
+  claim (result == :settled) == (is_quiet and not is_drawing and (has_rested or is_overdue))
   claim if result == :never_settled { now >= timeout and (not is_quiet or is_drawing) }
-  claim if now >= timeout and not (is_quiet and is_drawing) { result != :waiting }
+  claim if now >= timeout and not (is_quiet and (is_drawing or not is_overdue)) {
+    result != :waiting
+  }
+
   claim if is_quiet and activity.drawing_since is some(since) {
     (result == :waiting) == (now < timeout or (now < since + timeout and now < timeout + timeout))
   }
@@ -95,11 +114,13 @@ pub fn Watch.progress(
   claim if now >= timeout and now >= timeout + timeout { result != :waiting }
 
   is_late = now >= timeout
-  may_draw = @is_working or activity.has_unshown or not @is_quiet_time_up(quiet, now)
+  may_draw = activity.has_unshown or not @has_rested(quiet, now)
   if not @is_still(quiet, now) {
     if is_late { :never_settled } else { :waiting }
   } else if activity.drawing_since is some(since) {
     if is_late and now >= min(since, timeout) + timeout { :never_settled } else { :waiting }
+  } else if activity.has_unshown and now < min(@changed_at, timeout) + timeout {
+    :waiting
   } else if may_draw and not is_late {
     :waiting
   } else {

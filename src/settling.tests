@@ -64,3 +64,13 @@ test "a frame that's open at the timeout gets its own time to end, unless the sc
   watch.see(draw("8x2", "b"), [], 4850ms)
   expect watch.at(5s, drawing) == :never_settled
 }
+
+test "output that doesn't pause has to leave the screen still for a whole timeout" {
+  var watch = Watch(draw("8x2", "a"))
+  behind = Activity { ..resting, has_unshown: true }
+  watch.see(draw("8x2", "b"), [], 3s)
+  expect watch.at(7999ms, behind) == :waiting and watch.at(8s, behind) == :settled
+  expect watch.at(6s) == :settled
+  watch.see(draw("8x2", "c"), [], 6s)
+  expect watch.at(6s, behind) == :never_settled
+}

@@ -274,6 +274,10 @@ fn Trial.wait_for(edit self, goal: Goal, changeable: [Region]) -> Screen {
   var watch = Watch(Screen.of(@pane)), is_stale = false
   var lack = unmet(goal, watch.screen, changeable)
   var whole_at = 0s  // This is when the screen was last seen with no update open.
+  var has_caught_up = false
+
+  // Only its output is keeping the program from having rested. Writing that isn't new work.
+  var is_draining = false
   start = Clock.monotonic()
   @frame_start = none
   loop {
@@ -288,24 +292,31 @@ fn Trial.wait_for(edit self, goal: Goal, changeable: [Region]) -> Screen {
     // The time and the program's state are read before its output. So whatever it had drawn by
     // then is seen, however long other trials keep this one waiting.
     now = Clock.monotonic() - start
-    if watch.needs_state(script.quiet, now) {
+    if watch.needs_state(script.quiet, now) and not is_draining {
       // The work may have gone on since `now`, so its end gets a later reading.
       is_working = Program.is_working() is not :ok(false)
       watch.see_state(is_working, Clock.monotonic() - start)
     }
 
-    if @read_frame() { is_stale = true }
+    has_read = @read_frame()
+    is_deciding = watch.has_rested(script.quiet, now)
+    has_unshown = if has_read { @has_more_output(is_deciding) } else { is_draining }
+    if has_read and not has_caught_up { watch.see_first_output(Clock.monotonic() - start) }
+    if not has_unshown { has_caught_up = true }
+
+    if has_read { is_stale = true }
     if is_stale and not @pane.is_updating() {
       watch.see(Screen.of(@pane), changeable, Clock.monotonic() - start)
       lack = unmet(goal, watch.screen, changeable)
       is_stale = false
     }
 
+    is_draining = has_read and has_unshown and watch.has_rested(script.quiet, now)
     if goal is :label(_) and lack is none { return watch.screen }
 
     if not @pane.is_updating() { whole_at = now }
     drawing_since = if @pane.is_updating() { some(whole_at) } else { none }
-    activity = Activity { drawing_since, has_unshown: not @unshown.is_empty() }
+    activity = Activity { drawing_since, has_unshown }
     match watch.progress(activity, script.quiet, script.timeout, now) {
       :waiting => {}
       :never_settled if watch.is_still(script.quiet, now) => fail @stop(:unfinished_frame)
@@ -399,6 +410,15 @@ fn Trial.read_frame(edit self) -> Bool {
   if not @listen() { return had_unshown }
   while @frame_start is some(start) and Clock.monotonic() - start < longest_frame { _ = @listen() }
   true
+}
+
+// Whether the output that has just been read may not be all. A program that seemed asleep before it
+// may only have been waiting for room to write, so a look that can end the wait is made again. It
+// has really paused if it's asleep, and after that there's nothing to read.
+fn Trial.has_more_output(self, is_deciding: Bool) -> Bool {
+  not @unshown.is_empty()
+    or (is_deciding and Program.is_working() is not :ok(false))
+    or Program.has_unheard()
 }
 
 // Shows the program's next output on the pane, and returns false if there wasn't any.

@@ -505,6 +505,8 @@ Firehose is Program {
   fn resize(self, _window: Window) {}
 
   fn is_working(self) -> Program.is_working { :ok(true) }
+
+  fn has_unheard(self) -> Bool { true }
 }
 
 test "output that never pauses doesn't keep a run from being interrupted" {
