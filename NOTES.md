@@ -49,7 +49,7 @@
 - Output with gaps under 5 ms, for up to 30 ms, is one frame, and so is a synchronized update. What's shown within a frame isn't a change.
 - The program is at work while it or a descendant, even an orphan, is using the processor or a disk. Work that ends before the quiet time is up adds nothing to a wait.
 - While output keeps coming, a still screen isn't judged until the program is found asleep with nothing left to read. That doesn't start the quiet time again. But output that's under way as a wait begins may be an earlier frame, so the quiet time starts once the tester has caught up with it.
-- If output is still coming at the timeout, the screen is judged when that pauses, or once it has been still for a whole `timeout`, and by twice `timeout` at the latest. A change meanwhile makes it UNSETTLED.
+- If a program that hasn't rested is still writing at the timeout, its still screen is judged when it rests or has written nothing for the quiet time, or once the screen has been still for a whole `timeout`, and by twice `timeout` at the latest. A change meanwhile makes it UNSETTLED.
 - A program that begins each synchronized update within 5 ms of ending the last is judged in that way too, on its last finished frame. That takes the usual `ESC[?2026h`, with no other mode in the same command.
 - The terminal is an xterm-256color with a dark background and no scrollback. A resize crops the alternate screen, and wraps the main one again. COLUMNS and LINES are unset.
 - Every run ends by closing the terminal, also at Ctrl-C or when the program exits by itself. So the program gets one SIGHUP, behind a script too, its input ends and its writes fail. It and all that it started have a second to go, and are then killed without a word.

@@ -79,7 +79,8 @@ pub fn Watch.see_first_output(edit self, now: Duration) {
 pub data Activity {
   // It's partway through a frame, so the last screen that was seen is stale.
   drawing_since: Duration?,
-  has_unshown: Bool,  // Some isn't on the screen yet, or is still coming, and may change it.
+  has_unshown: Bool,        // Some isn't on the screen yet, or is still coming, and may change it.
+  heard_at: Duration = 0s,  // The latest came then.
 }
 
 pub type Progress = waiting | settled | never_settled
@@ -100,7 +101,8 @@ pub fn Watch.progress(
   spec is_drawing = activity.drawing_since is not none
   spec has_rested = not @is_working and now - @worked_until >= quiet and not activity.has_unshown
   spec has_lasted = now - @changed_at >= timeout or now >= timeout + timeout
-  spec is_overdue = now >= timeout and (has_lasted or not activity.has_unshown)
+  spec is_silent = not activity.has_unshown and now - activity.heard_at >= quiet
+  spec is_overdue = now >= timeout and (has_lasted or is_silent)
   claim (result == :settled) == (is_quiet and not is_drawing and (has_rested or is_overdue))
   claim if result == :never_settled { now >= timeout and (not is_quiet or is_drawing) }
   claim if now >= timeout and not (is_quiet and (is_drawing or not is_overdue)) {
@@ -115,11 +117,12 @@ pub fn Watch.progress(
 
   is_late = now >= timeout
   may_draw = activity.has_unshown or not @has_rested(quiet, now)
+  is_writing = activity.has_unshown or now - activity.heard_at < quiet
   if not @is_still(quiet, now) {
     if is_late { :never_settled } else { :waiting }
   } else if activity.drawing_since is some(since) {
     if is_late and now >= min(since, timeout) + timeout { :never_settled } else { :waiting }
-  } else if activity.has_unshown and now < min(@changed_at, timeout) + timeout {
+  } else if may_draw and is_writing and now < min(@changed_at, timeout) + timeout {
     :waiting
   } else if may_draw and not is_late {
     :waiting

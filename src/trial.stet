@@ -274,7 +274,7 @@ fn Trial.wait_for(edit self, goal: Goal, changeable: [Region]) -> Screen {
   var watch = Watch(Screen.of(@pane)), is_stale = false
   var lack = unmet(goal, watch.screen, changeable)
   var whole_at = 0s  // This is when the screen was last seen with no update open.
-  var has_caught_up = false
+  var heard_at = 0s, has_caught_up = false
 
   // Only its output is keeping the program from having rested. Writing that isn't new work.
   var is_draining = false
@@ -299,12 +299,16 @@ fn Trial.wait_for(edit self, goal: Goal, changeable: [Region]) -> Screen {
     }
 
     has_read = @read_frame()
+    if has_read {
+      is_stale = true
+      heard_at = Clock.monotonic() - start
+      if not has_caught_up { watch.see_first_output(heard_at) }
+    }
+
     is_deciding = watch.has_rested(script.quiet, now)
     has_unshown = if has_read { @has_more_output(is_deciding) } else { is_draining }
-    if has_read and not has_caught_up { watch.see_first_output(Clock.monotonic() - start) }
     if not has_unshown { has_caught_up = true }
 
-    if has_read { is_stale = true }
     if is_stale and not @pane.is_updating() {
       watch.see(Screen.of(@pane), changeable, Clock.monotonic() - start)
       lack = unmet(goal, watch.screen, changeable)
@@ -316,7 +320,7 @@ fn Trial.wait_for(edit self, goal: Goal, changeable: [Region]) -> Screen {
 
     if not @pane.is_updating() { whole_at = now }
     drawing_since = if @pane.is_updating() { some(whole_at) } else { none }
-    activity = Activity { drawing_since, has_unshown }
+    activity = Activity { drawing_since, has_unshown, heard_at }
     match watch.progress(activity, script.quiet, script.timeout, now) {
       :waiting => {}
       :never_settled if watch.is_still(script.quiet, now) => fail @stop(:unfinished_frame)

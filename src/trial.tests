@@ -465,6 +465,20 @@ test "a redraw that outlasts the timeout is unsettled, and never judged partway"
   if redraw.length() > timeout + 150ms { expect shown.starts_with("restless") }
 }
 
+test "a redraw whose pieces each take work is never judged partway either" (
+  redraw: Redraw,
+  quiet_steps: Steps,
+) {
+  sim.set_max_delay(0ms)
+  timeout = 1ms * redraw.pace * 32 + 50ms * quiet_steps + 100ms
+  var cues = redraw.cues(0s)
+  for at, edit cue in cues { cue.at = 1ms * redraw.pace * (at + 1) }
+  work = [Spell { from: 0s, until: redraw.length() }]
+  (shown, _) = played(cues, "quiet {50ms * quiet_steps}\ntimeout {timeout}", :preview, work: work)
+  expect shown == "App{redraw.stretches.size}" or shown.starts_with("restless")
+  if redraw.length() > timeout + 150ms { expect shown.starts_with("restless") }
+}
+
 test "the time spent on a frame from before a resize isn't taken for stillness after it" (
   length: Moment,
   pace: Pace,
