@@ -630,3 +630,15 @@ test "Ctrl-C during a before command starts nothing more, and the finished sizes
     expect started() == "wipe seed app ".repeat(4) + "wipe "
   })
 }
+
+const overdue = "the command was still running at the before-timeout"
+
+test "a before command that's still running after 30 seconds fails, with its last words" {
+  with_plans(() => {
+    Exec.register("wipe", Script { steps: [:stdout("waiting for a lock\n"), :sleep(1h)] })
+    write_file("plan", two_resets)
+    process = start_command("plan")
+    expect process.wait_for_exit(31s) == 2 and process.stdout() == ""
+    expect process.stderr() == "everysize: plan:1: {overdue}: waiting for a lock\n"
+  })
+}

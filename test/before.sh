@@ -79,6 +79,8 @@ before touch later' '3: the command exited with code 3: no such table'
 fails 'before sh -c "echo first >&2; printf dying; kill -KILL $$"' \
   '3: the command was killed by signal 9: dying'
 fails 'before ./no-such-reset' "3: can't run ./no-such-reset: no such file or folder"
+fails 'before sh -c "echo waiting for a lock; exec sleep 100"
+before-timeout 1s' '3: the command was still running at the before-timeout: waiting for a lock'
 
 # The last line is whole, after a flood or before one of blank lines, and however long it is.
 fails 'before sh -c "yes | head -c 100000000; echo full; yes \"\" | head -c 10000000; exit 1"' \
