@@ -642,3 +642,35 @@ test "a before command that's still running after 30 seconds fails, with its las
     expect process.stderr() == "everysize: plan:1: {overdue}: waiting for a lock\n"
   })
 }
+
+// A command that takes some seconds, and exits with 0 unless it's killed first.
+data Chore { seconds: Seconds, ignores_signals: Bool }
+type Seconds = Int where 0 <= it <= 60
+
+test "each before command has the before-timeout from its own start, and a second to end" (
+  chores: [Chore; 3],
+  limit: Seconds?,
+) {
+  with_plans(() => {
+    Exec.register("app", printer("Tasks"))
+    var text = "run app\nsizes 12x3 20x3\n"
+    for at, Chore { seconds, ignores_signals } in chores {
+      Exec.register("chore{at}", Script { steps: [:sleep(1s * seconds + 250ms)], ignores_signals })
+      text.add("before chore{at}\n")
+    }
+
+    if limit is some(seconds) { text.add("before-timeout {1s * seconds + 100ms}") }
+    write_file("plan", text)
+    start = Clock.monotonic()
+    result = run_command("plan --show 12x3")
+    late = chores.find_where(chore => chore.seconds >= (limit else 30))
+    if late is some(at) {
+      stderr = "everysize: plan:{at + 3}: {overdue}\n"
+      expect result == CommandResult { exit_code: 2, stderr } and Exec.calls.size == at + 1
+      seconds = chores[..at].sum(chore => chore.seconds) + (limit else 30)
+      expect Clock.monotonic() - start < 1s * seconds + 2s
+    } else {
+      expect result.exit_code == 0 and started() == "chore0 chore1 chore2 app "
+    }
+  })
+}
