@@ -1,8 +1,7 @@
 # Notes
 
 ## Open questions about the spec
-- Should a `before` command have a time limit? None is given, and `timeout` is for screens, so a slow reset is waited for. One that never ends holds the tester up until Ctrl-C. Rule 7 is taken to be about the `run` line's program.
-- May a `before` command leave a server running for my program? The ticket doesn't say. For now whatever it leaves is killed when it exits, so that nothing goes on changing the data after the start, or outlives the tester.
+None.
 
 ## Rules that must always hold
 1. A size that wasn't tried to the end is never shown as passing.
@@ -11,7 +10,7 @@
 4. Every difference names its exact rows and columns: no differing cell is left out, and no other is named.
 5. What happens in a region that I marked as changeable is never a difference, and never keeps a screen from settling. But a screen that shows nothing but changeable cells is blank, and a blank one hasn't settled at the start or after a screen's last key.
 6. Every planned sequence ends at the size that it's reported for.
-7. My program can't hang the tester, write to my terminal through it, or stay running after it.
+7. Nothing that my plan runs can hang the tester, write to my terminal through it, or stay running after it.
 8. If any screen of a size's first fresh start keeps changing by itself outside my changeable regions, with pauses of a second or less, the size is UNSETTLED, or ENDED if the program ends, and never pass or FAIL. No other run is watched for that.
 9. Watching for that changes nothing in the report on a screen that stays still, or changes only in those regions, and takes at most about 1.2 seconds for each screen in each try of a size.
 10. If my program is at work at the tester's first look once the quiet time is up, its screen is judged no sooner than a whole quiet time after that work, or at the timeout. That look normally comes within 5 ms, or 35 ms during output, but later if the machine or `--jobs` holds the tester up. Work that has ended by then isn't waited for.

@@ -31,7 +31,7 @@ fn run_route(plan: Plan, route: Route) -> List<Outcome> {
   claim after Pty.start returned _ { Pty.close called }
 
   // The resets run once each, in order, as far as one that fails. Only then does the program start.
-  claim before pty.run_reset(reset) {
+  claim before pty.run_reset(reset, _) {
     plan.resets.get(pty.run_reset.calls.size) == reset and pty.run_reset never failed
   }
 
@@ -44,7 +44,7 @@ fn run_route(plan: Plan, route: Route) -> List<Outcome> {
   // A run whose reset failed has no screens to judge.
   claim if pty.run_reset failed _ { fails }
 
-  for reset in plan.resets { pty.run_reset(reset) }
+  for reset in plan.resets { pty.run_reset(reset, plan.reset_timeout) }
 
   var terminal = Pty.start(plan.command, route.windows[0])
   outcomes = with Program = edit terminal { trial.run(plan.script, route) } catch e {

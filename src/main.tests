@@ -523,7 +523,7 @@ test "the before commands run in order before every start, and change nothing th
     Exec.register("app", pages("Tasks", [("a", "Milk")]))
     Exec.register("wipe", Script { steps: [:stdout("Resetting\n")] })
     Exec.register("seed", Script { steps: [:sleep(1h), :stderr("Done\n")] })
-    lines = "via 30x5\nthen Added\npress a"
+    lines = "via 30x5\nthen Added\npress a\nbefore-timeout 2h"
     write_file("plan", two_resets + lines)
     result = run_command("plan {options}")
     expect result.exit_code == 0 and started() == "wipe seed app ".repeat(starts)
@@ -623,7 +623,7 @@ test "Ctrl-C during a before command starts nothing more, and the finished sizes
     succeed_first("wipe", 4)
     write_file("plan", two_resets)
     process = start_command("plan")
-    scenarios.wait(1m)
+    scenarios.wait(20s)
     process.signal(:int)
     expect process.wait_for_exit(2s) == 130 and process.stderr() == ""
     expect process.stdout().contains("2 sizes: 1 passed, 1 not tried.")

@@ -11,7 +11,8 @@ import ./window { Extent, Window, parse_extent }
 pub data Plan {
   command: List<Text>,
   resets: List<Reset>,
-  sizes: List<Window>,  // These are sorted by height and then width, with no repeats.
+  reset_timeout: Duration,  // Each of them has this long to exit.
+  sizes: List<Window>,      // These are sorted by height and then width, with no repeats.
   bounds: Bounds,
   script: Script,
 }
@@ -64,6 +65,7 @@ pub data PlanError { line: Int? = none, message: Text }
 type Draft {
   command: List<Text> = [],
   resets: List<Reset> = [],
+  reset_timeout: Duration = 30s,
   columns: List<Extent> = [],
   rows: List<Extent> = [],
   sizes: List<Window> = [],
@@ -125,6 +127,7 @@ fn Draft.add_line(edit self, number: Int, line: Str) {
       @command = copy values
     }
     "before" => @resets.push(Reset { line: number, command: values })
+    "before-timeout" => @reset_timeout = parse_time(only(values))
     "columns" => for value in values { @columns.append(parse_extents(value)) }
     "rows" => for value in values { @rows.append(parse_extents(value)) }
     "sizes" => @sizes.append(values.map(parse_window))
@@ -191,7 +194,14 @@ fn Draft.finish(take self) -> Plan {
 
   for scene in @script.scenes { scene.check_claims_apply(sizes) }
 
-  Plan { command: @command, resets: @resets, bounds: bounds_of(sizes), sizes, script: @script }
+  Plan {
+    command: @command,
+    resets: @resets,
+    reset_timeout: @reset_timeout,
+    bounds: bounds_of(sizes),
+    sizes,
+    script: @script,
+  }
 }
 
 fn Scene.check_claims_apply(self, sizes: [Window]) {

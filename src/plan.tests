@@ -126,6 +126,12 @@ test "before lines hold for the whole plan, in order, wherever they stand" {
   expect Plan { ..plan, resets: [] } == parse("{head}then Added\npress a")
 }
 
+test "the before-timeout holds for the whole plan, and may be shorter than quiet" {
+  expect parse(head).reset_timeout == 30s
+  plan = parse("{head}before-timeout 2m\nthen Added\npress a\nbefore-timeout 10ms")
+  expect plan == Plan { ..parse("{head}then Added\npress a"), reset_timeout: 10ms }
+}
+
 test "a further screen needs one printable name of its own" {
   expect complaint("{head}{each("then", "then Help box", "then # Help")}\npress a")
     == "3: expected one name, in quotes if it has spaces"
@@ -166,6 +172,10 @@ test "a line that makes no sense is refused" {
     "before # nothing",
     "before rm 'tasks",
     "from 60x1 before sync",
+    "before-timeout",
+    "before-timeout 0s",
+    "before-timeout 30",
+    "before-timeout 1m 30s",
     "press",
     "press entre",
     "columns 0",

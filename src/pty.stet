@@ -55,8 +55,8 @@ fn start_child(command: [Text], options: exec.Start) -> exec.Child {
   }
 }
 
-// Unless the command exits with 0, this fails as a mistake on its line of the plan does.
-pub fn run_reset(reset: Reset) {
+// Unless the command exits with 0 in time, this fails as a mistake on its line of the plan does.
+pub fn run_reset(reset: Reset, timeout: Duration) {
   claim before start_child(command, _) { command == reset.command }
   claim if succeeds {
     last start_child returned child
@@ -64,6 +64,8 @@ pub fn run_reset(reset: Reset) {
       and waited == child
   }
 
+  // One that was told to stop has failed, whatever its exit code.
+  claim if succeeds { Exec.signal never called }
   claim if fails PlanError { line, .. } { line == reset.line }
 
   options = exec.Start { output: :pipe, error: :same_as_output, group: :tree(0s) }
@@ -72,7 +74,8 @@ pub fn run_reset(reset: Reset) {
   }
 
   output = Exec.stream(child, :output) else panic("the output is a pipe")
-  (trouble, last_line) = tasks.all(() => wait_for_reset(child), () => read_to_end(child, output))
+  (trouble, last_line) =
+    tasks.all(() => wait_for_reset(child, timeout), () => read_to_end(child, output))
   if trouble is some(reason) {
     last_words = if last_line.finish() is some(line) { ": {line}" } else { "" }
     fail PlanError { line: reset.line, message: "the command {reason}{last_words}" }
@@ -81,12 +84,17 @@ pub fn run_reset(reset: Reset) {
 
 // Returns what went wrong, if anything did. With `exec.run_streaming`, the runtime would add a line
 // of its own to standard error when a command tries to use the terminal.
-fn wait_for_reset(child: exec.Child) -> Text? {
+fn wait_for_reset(child: exec.Child, timeout: Duration) -> Text? {
+  deadline = Clock.monotonic() + timeout
   loop {
-    // The runtime warns of leftover processes unless it's asked about them ahead of the last wait.
-    _ = Exec.wait_for_any([:child(child.id())])
-    _ = Exec.killed_leftovers(child)
-    match Exec.wait(child) {
+    change = tasks.limit_waits(deadline - Clock.monotonic(), () => {
+      // The runtime warns of leftover processes unless it's asked about them before the last wait.
+      _ = Exec.wait_for_any([:child(child.id())])
+      _ = Exec.killed_leftovers(child)
+      Exec.wait(child)
+    })
+
+    match change {
       :exited(0) => return none
       :exited(code) => return "exited with code {code}"
       :killed(signal) => return "was killed by signal {signal}"
@@ -100,7 +108,8 @@ fn wait_for_reset(child: exec.Child) -> Text? {
       :timed_out | :canceled => {
         signal_and_wait(child, :term)
         signal_and_wait(child, :kill)
-        fail Interrupted {}
+        if tasks.is_canceled() { fail Interrupted {} }
+        return "was still running at the before-timeout"
       }
       :closed | :malformed => panic("a reset is waited for until it ends, and no longer")
     }
