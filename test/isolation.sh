@@ -28,5 +28,14 @@ check() {
 }
 
 status=0
-check "printf '\\033[2JOOPS' > /dev/tty"
+for place in /dev/tty /dev/stdout /dev/stderr /dev/stdin '&1' '&2' '&3'; do
+  write="printf '\\033[2JOOPS' >$place"
+  check "($write)"
+  check "($write) & wait"
+  check "(trap '' TTOU; $write)"
+done
+
+check 'stty -echo < /dev/tty'
+check "trap '' TTOU; stty -echo < /dev/tty"
+check '(read -r _ < /dev/tty)'
 exit $status
