@@ -54,7 +54,7 @@ None.
 - Every run ends by closing the terminal, also at Ctrl-C or when the program exits by itself. So the program gets one SIGHUP, behind a script too, its input ends and its writes fail. It and all that it started have a second to go, and are then killed without a word.
 - A script that traps SIGHUP and goes on waiting keeps it from its program, as in a real window. Such a script is killed after the second, and the program then gets its SIGHUP and half a second more.
 - Once the program has gone, a daemon of its own that has slept through the first 200 ms of the closing isn't waited for. A helper that's still in the terminal's session, as under `nohup`, gets the whole second, since it may be the program behind a script.
-- A `before` command gets the tester's variables and an empty input. Whatever it leaves running is killed when it exits, which isn't a failure. It fails if it tries to read my terminal or set its modes, as for a password.
+- A `before` command gets the tester's variables and an empty input. Whatever it leaves running is killed when it exits, which isn't a failure. It has no terminal, so it can't open /dev/tty, as for a password. Whether it fails for that is up to it.
 - A failed `before` command's two outputs count as one, in the order that they were written. A line ends at LF or CR LF, and is blank if it has only whitespace. The last one is given whole, with its control characters escaped, and after a signal too.
 - A `before` command that fails stops the other jobs too, and only the first failure is reported. Sizes that were finished get no report, though a terminal has already shown their verdicts.
 - Ctrl-C during a `before` command is an interruption like any other, and not its failure. The command gets SIGTERM, and is killed within about a second.

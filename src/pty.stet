@@ -43,8 +43,12 @@ const kill_patience = 1s
 // How long a reset has to end once it's told to.
 const reset_grace = 1s
 
+// Its leftovers are killed a generation at a time, which a busy tester may be slow to finish.
+const leftover_patience = 5s
+
 // A reset's output closes when it ends, unless it has passed that to a process beyond our reach.
 const output_patience = 200ms
+const largest_pipe = 1 << 20
 
 fn start_child(command: [Text], options: exec.Start) -> exec.Child {
   match exec.start(exec.any_program(command[0], command[1..]), options) {
@@ -60,88 +64,103 @@ pub fn run_reset(reset: Reset, timeout: Duration) {
   claim before start_child(command, _) { command == reset.command }
   claim if succeeds {
     last start_child returned child
-      and last Exec.wait(waited) returned :exited(0)
-      and waited == child
+      and any Exec.wait(waited) returned :exited(0) { waited == child }
   }
 
   // One that was told to stop has failed, whatever its exit code.
   claim if succeeds { Exec.signal never called }
   claim if fails PlanError { line, .. } { line == reset.line }
 
-  options = exec.Start { output: :pipe, error: :same_as_output, group: :tree(0s) }
+  // Only this kind of tree has a session of its own, from which our terminal can't be opened. It
+  // doesn't kill what a command leaves running, so that's adopted and killed here.
+  options = exec.Start { output: :pipe, error: :same_as_output, group: :tree_until_exit }
+  _ = Exec.adopt_orphans()  // If this fails, so does listing them.
+  strangers = orphans()
   child = start_child(reset.command, options) catch CannotStart(reason) {
     fail PlanError { line: reset.line, message: reason.message }
   }
 
   output = Exec.stream(child, :output) else panic("the output is a pipe")
   (trouble, last_line) =
-    tasks.all(() => wait_for_reset(child, timeout), () => read_to_end(child, output))
+    tasks.all(() => wait_for_reset(child, timeout, strangers), () => read_to_end(child, output))
   if trouble is some(reason) {
     last_words = if last_line.finish() is some(line) { ": {line}" } else { "" }
     fail PlanError { line: reset.line, message: "the command {reason}{last_words}" }
   }
 }
 
-// Returns what went wrong, if anything did. With `exec.run_streaming`, the runtime would add a line
-// of its own to standard error when a command tries to use the terminal.
-fn wait_for_reset(child: exec.Child, timeout: Duration) -> Text? {
-  deadline = Clock.monotonic() + timeout
-  loop {
-    change = tasks.limit_waits(deadline - Clock.monotonic(), () => {
-      // The runtime warns of leftover processes unless it's asked about them before the last wait.
-      _ = Exec.wait_for_any([:child(child.id())])
-      _ = Exec.killed_leftovers(child)
-      Exec.wait(child)
-    })
-
-    match change {
-      :exited(0) => return none
-      :exited(code) => return "exited with code {code}"
-      :killed(signal) => return "was killed by signal {signal}"
-
-      // After SIGTTIN or SIGTTOU, it would wait for our terminal forever.
-      :stopped(21 | 22) => {
-        signal_and_wait(child, :kill)
-        return "tried to use the terminal"
-      }
-      :stopped(_) => {}
-      :timed_out | :canceled => {
-        signal_and_wait(child, :term)
-        signal_and_wait(child, :kill)
-        if tasks.is_canceled() { fail Interrupted {} }
-        return "was still running at the before-timeout"
-      }
-      :closed | :malformed => panic("a reset is waited for until it ends, and no longer")
-    }
+// Returns what went wrong, if anything did, once the command and all that it started have gone.
+fn wait_for_reset(child: exec.Child, timeout: Duration, strangers: [Int]) -> Text? {
+  _ = tasks.limit_waits(timeout, () => Exec.wait_without_reaping(child))
+  ending = if Exec.has_ended(child) { as_cleanup(() => reap(child)) } else { none }
+  if ending is none { stop_reset(child) }
+  tasks.uncanceled(leftover_patience, () => kill_orphans(strangers))
+  if tasks.is_canceled() { fail Interrupted {} }
+  match ending {
+    some(:exited(0)) => none
+    some(:exited(code)) => "exited with code {code}"
+    some(:killed(signal)) => "was killed by signal {signal}"
+    none => "was still running at the before-timeout"
   }
 }
 
-// This isn't `exec.stop`, which would warn of leftovers if the command had just exited by itself.
-fn signal_and_wait(child: exec.Child, signal: unix.SignalKind) {
-  _ = Exec.signal(child, signal, group: true)
+// This isn't `exec.stop`, which would warn of leftovers.
+fn stop_reset(child: exec.Child) {
+  _ = Exec.signal(child, :term, group: true)
   _ = tasks.uncanceled(reset_grace, () => Exec.wait_without_reaping(child))
+  _ = Exec.signal(child, :kill, group: true)
+  _ = tasks.uncanceled(kill_patience, () => reap(child))
+}
+
+// Our children that we didn't start, whether or not they have exited.
+fn orphans() -> List<Int> {
+  (:ok(running), :ok(exited)) = (Exec.adopted(), Exec.unreaped())
+    else fail CannotStart { message: "can't list the processes that a command may leave running" }
+
+  running + exited
+}
+
+// This spares the `strangers`, such as a server that a script started before it became the tester.
+// A command that's still running has its own keeper, so its orphans don't come to us.
+fn kill_orphans(strangers: [Int]) {
+  loop {
+    leftovers = orphans().filter(pid => not strangers.has(pid))
+    if leftovers.is_empty() { return }
+    for pid in leftovers { _ = Exec.signal_adopted(pid, :kill) }
+    if tasks.sleep(1ms) is not :woke { return }
+
+    :ok(exited) = Exec.unreaped() else continue
+    for pid in exited {
+      if leftovers.has(pid) and Exec.take_adopted(pid) is :ok(orphan) { _ = reap(orphan) }
+    }
+  }
 }
 
 fn read_to_end(child: exec.Child, output: net.ConnId) -> LastLine {
   var last_line = LastLine()
   while tasks.yield_now() {
-    had_ended = Exec.has_ended(child)
     var bytes = List<u8>()
-    match tasks.limit_waits(output_patience, () => Net.read(output, edit bytes, largest_read)) {
-      :ok(_) => {}
-      :closed | :malformed => break
 
-      // A timeout may only mean that other trials kept this one waiting.
-      :timed_out | :canceled => {
-        _ = Net.read_some(output, edit bytes, largest_read)
-        if had_ended and bytes.is_empty() { break }
-      }
+    // All that it printed is in the pipe by now, and another process may never stop adding to that.
+    if Exec.has_ended(child) {
+      read_waiting(output, edit bytes, largest_pipe)
+      last_line.add(bytes)
+      break
     }
 
+    result = tasks.limit_waits(output_patience, () => Net.read(output, edit bytes, largest_read))
+    if result is :closed | :malformed { break }
     last_line.add(bytes)
   }
 
   last_line
+}
+
+// Adds what has arrived, until there are at least `enough` bytes.
+fn read_waiting(stream: net.ConnId, edit bytes: List<u8>, enough: Int) {
+  while bytes.size < enough
+    and Net.read_some(stream, edit bytes, enough) is :ok(count)
+    and count > 0 {}
 }
 
 pub fn Pty.start(command: [Text], window: Window) -> Pty {
@@ -229,10 +248,7 @@ pub Pty is Program {
     @has_exited = processes.has_exited(Exec.pid(@child))
 
     // This also runs after a timeout, which may only mean that other trials kept this one waiting.
-    while bytes.size < largest_read
-      and Net.read_some(@terminal, edit bytes, largest_read) is :ok(count)
-      and count > 0 {}
-
+    read_waiting(@terminal, edit bytes, largest_read)
     if not bytes.is_empty() { return :ok(:output(bytes)) }
 
     // A program may close its terminal and carry on, which looks like silence.

@@ -82,6 +82,15 @@ fails 'before ./no-such-reset' "3: can't run ./no-such-reset: no such file or fo
 fails 'before sh -c "echo waiting for a lock; exec sleep 100"
 before-timeout 1s' '3: the command was still running at the before-timeout: waiting for a lock'
 
+# One that's late fails, whatever it does then, and nothing is left of it.
+late='3: the command was still running at the before-timeout'
+for answer in 'trap "echo bye; exit 0" TERM' 'trap "" TERM; echo bye' 'echo bye; kill -STOP $$'; do
+  echo "setsid sleep 600 & echo \$! \$\$ > pids; $answer; wait" > reset.sh
+  fails 'before sh reset.sh
+before-timeout 2s' "$late: bye"
+  expect_gone
+done
+
 # The last line is whole, after a flood or before one of blank lines, and however long it is.
 fails 'before sh -c "yes | head -c 100000000; echo full; yes \"\" | head -c 10000000; exit 1"' \
   '3: the command exited with code 1: full'
@@ -101,19 +110,35 @@ before sleep 1.5
 before sh -c "sleep 600 & echo $! > pids; setsid sleep 600 & echo $! >> pids"' --show 12x3
 expect_gone
 
-# Output that's held open by a process that the command didn't start isn't waited for either.
-(
-  until [ -s owner ]; do sleep 0.05; done
-  exec 3> "/proc/$(cat owner)/fd/1"
-  touch held
-  exec sleep 600
-) > /dev/null 2>&1 &
-holder=$!
-trap 'kill "$holder"' EXIT
-fails 'before sh -c "echo $$ > owner; until [ -e held ]; do sleep 0.3; done; echo bad; exit 4"' \
-  '3: the command exited with code 4: bad'
-kill "$holder"
-trap - EXIT
+# What it leaves is gone before the program starts, however deep, but a server of the caller's isn't.
+cat > reset.sh <<'RESET'
+setsid sh -c '(sleep 600 & echo $! >> pids; touch deep; wait) & echo $! $$ >> pids; wait' &
+until [ -e deep ] && [ "$(wc -w < pids)" = 3 ]; do sleep 0.05; done
+RESET
+echo 'for pid in $(cat pids); do test -e /proc/$pid && printf left; done; printf hi; sleep 60' > check.sh
+printf 'run sh check.sh\nsizes 12x3 20x3\nbefore sh reset.sh\n' > plan
+sh -c 'sleep 600 > /dev/null 2>&1 & echo $! > server; exec "$PROGRAM" plan --show 12x3' > out
+kill "$(cat server)"
+grep -q '|hi  *|' out
+expect_gone
+
+# Output that's held open by a process that the command didn't start isn't waited for either, even
+# if that keeps writing.
+for holding in 'exec sleep 600' 'trap "" PIPE; while sleep 0.05; do echo >&3 || :; done'; do
+  rm -f owner held
+  (
+    until [ -s owner ]; do sleep 0.05; done
+    exec 3> "/proc/$(cat owner)/fd/1"
+    touch held
+    eval "$holding"
+  ) > /dev/null 2>&1 &
+  holder=$!
+  trap 'kill "$holder"' EXIT
+  fails 'before sh -c "echo $$ > owner; until [ -e held ]; do sleep 0.3; done; echo bad; exit 4"' \
+    '3: the command exited with code 4: bad'
+  kill "$holder"
+  trap - EXIT
+done
 
 # The other jobs' commands are stopped in silence, whether they have just exited or ignore SIGTERM.
 echo 'sleep 600 & echo $! >> pids; echo bad; exit 4' > exits.sh
@@ -131,12 +156,12 @@ before sh $reset" --jobs 8
 done
 
 # A command that asks at the tester's terminal fails, in one line, and isn't waited for.
-printf 'run sh app.sh\nsizes 12x3 20x3\nbefore sh -c "read -r _ < /dev/tty"\n' > asking
+printf 'run sh app.sh\nsizes 12x3 20x3\nbefore sh -c "read -r _ < /dev/tty || ! echo no answer"\n' > asking
 printf 'run "%s" asking\nsizes 12x3 20x3\ntimeout 1m\nwait never\n' "$PROGRAM" > plan
 status=0
 "$PROGRAM" plan --show 300x5 > out 2> err || status=$?
 grep -q 'the program exited with code 2' out || give_up
-grep -q ' 1 |everysize: asking:3: the command tried to use the terminal *|' out || give_up
+grep -q ' 1 |everysize: asking:3: the command exited with code 1: no answer *|' out || give_up
 test "$(grep -c '|' out)" = 1 || give_up
 
 # A command that exits with 0 when the tester is stopped doesn't start the program.
