@@ -674,3 +674,23 @@ test "each before command has the before-timeout from its own start, and a secon
     }
   })
 }
+
+test "a capital letter stays one after alt" {
+  with_plans(() => {
+    Exec.register("app", pages("Keys", [("\u{1b}?", "Done")]))
+    write_file("plan", "run app\nsizes 30x1 32x1\npress alt+X alt+x shift+x ? alt+?")
+    expect run_command("plan --show 4x1") == CommandResult { stdout: "          1 |Done|\n" }
+    expect Exec.stdin_of(0) == "\u{1b}X\u{1b}xX?\u{1b}?"
+  })
+}
+
+test "shift with a sign is a mistake, since keyboards differ" {
+  expect_report(
+    printer("Keys"),
+    "press down shift+/",
+    "",
+    2,
+    "",
+    "everysize: plan:3: shift+/ depends on the keyboard, so write the character itself, as in: press ?\n",
+  )
+}
