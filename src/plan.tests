@@ -165,6 +165,36 @@ test "a mistake names its line" {
   expect complaint("{head}press super+a") == "3: a terminal can't send super+a"
 }
 
+// Returns what a terminal sends for the key, or the plan's mistake.
+fn sent_by(word: Str) -> Text {
+  key = parse_key(word) catch e { return e.message }
+  tui.Pane.new(1, 1, 0).encode_event(:key(key.key, key.mods), 0, 0).utf8_lossy()
+}
+
+test "a character is sent as it's written, and shift only goes with a letter from a to z" {
+  alt = each("", "alt+", "Meta+")
+  for char in List.filled_by(95, at => Char(u8(32 + at))) + "éÉß日\u{212a}".char_list() {
+    prefix = if alt == "" { "" } else { "\u{1b}" }
+    expect sent_by("{alt}{char}") == "{prefix}{char}"
+    for word in ["{alt}shift+{char}", "SHIFT+{alt}{char}"] {
+      if char is 'a'..='z' | 'A'..='Z' {
+        expect sent_by(word) == prefix + "{char}".upper_ascii()
+      } else {
+        for written in [word, "ctrl+{word}", "cmd+{word}"] {
+          expect sent_by(written).starts_with("{written} depends on the keyboard")
+        }
+      }
+    }
+  }
+}
+
+test "shift still goes with a named key, and a letter's case doesn't matter to ctrl" {
+  expect sent_by("shift+space") == " " and sent_by("shift+tab") == "\u{1b}[Z"
+  expect sent_by("alt+F1") == "\u{1b}[1;3P" and sent_by("alt+SPACE") == "\u{1b} "
+  expect parse_key("ctrl+X") == parse_key("ctrl+x") and sent_by("ctrl+shift+x") == "\u{18}"
+  expect parse_key("ctrl+alt+X") == parse_key("ctrl+alt+x")
+}
+
 test "a line that makes no sense is refused" {
   line = each(
     "run again",
