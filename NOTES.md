@@ -28,6 +28,7 @@ None.
 - Several sizes count as having run at once if `--jobs` is over 1 and more than one size was asked for.
 - The line on sizes that weren't tried again alone comes after the report. At a terminal, a new try's verdict is shown as it comes, like the first's.
 - A claim that applies at no size is a mistake with `--show` too. Only the first is reported, and only if the plan has no other mistake.
+- With `ctrl+`, a letter's case makes no difference. `shift+space` is a named key, and sends a space. A report calls `alt+X` `alt+shift+x`.
 - The cursor isn't part of the screen, so it isn't compared.
 - The smallest size has the plan's least width and least height, and the largest has the greatest of each, whether or not the plan tries them. Only a `via` line goes beyond them.
 - Growing changes the width and then the height, and shrinking the height and then the width. Each waits for the screen to settle at every step. Rapid resizing swings between the extremes about every 10 ms, and only waits at the end.

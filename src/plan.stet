@@ -254,7 +254,20 @@ fn parse_extents(word: Str) -> List<Extent> {
 }
 
 fn parse_key(word: Str) -> tui.Keystroke {
-  key = tui.Keystroke.read(word) else fail mistake("{word} isn't a key such as q, enter or ctrl+x")
+  var key =
+    tui.Keystroke.read(word) else fail mistake("{word} isn't a key such as q, enter or ctrl+x")
+
+  // Reading folds shift into a letter from a to z, and drops such a letter's case after alt.
+  if key.key is :char(char) {
+    if key.mods.has_shift and word.ends_with("{char}") {
+      fail mistake("{word} depends on the keyboard, so write the character itself, as in: press ?")
+    }
+
+    if key.mods == :alt and word.ends_with("{char.upper_ascii()}") {
+      key.key = :char(char.upper_ascii())
+    }
+  }
+
   if tui.Pane.new(1, 1, 0).encode_event(:key(key.key, key.mods), 0, 0).is_empty() {
     fail mistake("a terminal can't send {word}")
   }
