@@ -91,6 +91,10 @@ pub fn run_reset(reset: Reset, timeout: Duration) {
 
 // Returns what went wrong, if anything did, once the command and all that it started have gone.
 fn wait_for_reset(child: exec.Child, timeout: Duration, strangers: [Int]) -> Text? {
+  claim if succeeds and result is none {
+    Exec.signal never called and any Exec.wait(waited) returned :exited(0) { waited == child }
+  }
+
   _ = tasks.limit_waits(timeout, () => Exec.wait_without_reaping(child))
   ending = if Exec.has_ended(child) { as_cleanup(() => reap(child)) } else { none }
   if ending is none { stop_reset(child) }
