@@ -44,7 +44,8 @@ fn Watch.is_quiet_time_up(self, quiet: Duration, now: Duration) -> Bool {
   @is_still(quiet, now) and now - @worked_until >= quiet
 }
 
-pub fn Watch.has_rested(self, quiet: Duration, now: Duration) -> Bool {
+// Only output that's still coming can then keep the program from having rested.
+pub fn Watch.seems_rested(self, quiet: Duration, now: Duration) -> Bool {
   not @is_working and @is_quiet_time_up(quiet, now)
 }
 
@@ -116,15 +117,14 @@ pub fn Watch.progress(
   claim if now >= timeout and now >= timeout + timeout { result != :waiting }
 
   is_late = now >= timeout
-  may_draw = activity.has_unshown or not @has_rested(quiet, now)
+  may_draw = activity.has_unshown or not @seems_rested(quiet, now)
   is_writing = activity.has_unshown or now - activity.heard_at < quiet
   if not @is_still(quiet, now) {
     if is_late { :never_settled } else { :waiting }
   } else if activity.drawing_since is some(since) {
     if is_late and now >= min(since, timeout) + timeout { :never_settled } else { :waiting }
-  } else if may_draw and is_writing and now < min(@changed_at, timeout) + timeout {
-    :waiting
-  } else if may_draw and not is_late {
+  } else if may_draw
+      and (not is_late or (is_writing and now < min(@changed_at, timeout) + timeout)) {
     :waiting
   } else {
     :settled

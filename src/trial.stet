@@ -276,7 +276,8 @@ fn Trial.wait_for(edit self, goal: Goal, changeable: [Region]) -> Screen {
   var whole_at = 0s  // This is when the screen was last seen with no update open.
   var heard_at = 0s, has_caught_up = false
 
-  // Only its output is keeping the program from having rested. Writing that isn't new work.
+  // The quiet time is up, and the program has been writing ever since. That isn't new work, so it's
+  // only looked at after each read. If there's nothing to read, it needs one more ordinary look.
   var is_draining = false
   start = Clock.monotonic()
   @frame_start = none
@@ -305,7 +306,7 @@ fn Trial.wait_for(edit self, goal: Goal, changeable: [Region]) -> Screen {
       if not has_caught_up { watch.see_first_output(heard_at) }
     }
 
-    is_deciding = watch.has_rested(script.quiet, now)
+    is_deciding = watch.seems_rested(script.quiet, now)
     has_unshown = if has_read { @has_more_output(is_deciding) } else { is_draining }
     if not has_unshown { has_caught_up = true }
 
@@ -315,7 +316,7 @@ fn Trial.wait_for(edit self, goal: Goal, changeable: [Region]) -> Screen {
       is_stale = false
     }
 
-    is_draining = has_read and has_unshown and watch.has_rested(script.quiet, now)
+    is_draining = has_read and has_unshown and watch.seems_rested(script.quiet, now)
     if goal is :label(_) and lack is none { return watch.screen }
 
     if not @pane.is_updating() { whole_at = now }
