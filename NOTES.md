@@ -56,6 +56,7 @@ None.
 - A script that traps SIGHUP and goes on waiting keeps it from its program, as in a real window. Such a script is killed after the second, and the program then gets its SIGHUP and half a second more.
 - Once the program has gone, a daemon of its own that has slept through the first 200 ms of the closing isn't waited for. A helper that's still in the terminal's session, as under `nohup`, gets the whole second, since it may be the program behind a script.
 - A `before` command gets the tester's variables and an empty input. Whatever it leaves running is killed when it exits, which isn't a failure. It has no terminal, so it can't open /dev/tty, as for a password. Whether it fails for that is up to it.
+- If a script starts a server and then `exec`s the tester, that server is left alone. But a process that it orphans while a `before` command runs is taken for that command's, and killed.
 - A failed `before` command's two outputs count as one, in the order that they were written. A line ends at LF or CR LF, and is blank if it has only whitespace. The last one is given whole, with its control characters escaped, and after a signal too.
 - A `before` command that fails stops the other jobs too, and only the first failure is reported. Sizes that were finished get no report, though a terminal has already shown their verdicts.
 - Ctrl-C during a `before` command is an interruption like any other, and not its failure. The command gets SIGTERM, and is killed within about a second.

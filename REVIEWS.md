@@ -1,5 +1,7 @@
 # Reviews
 
+Bugs 1, 3, 4 and 6 have since been fixed, and so have the gaps about a `before` command that hangs and the notice that begins "Exec:". Bugs 2 and 5 are open.
+
 ## 2027-01-07, at commit 8950710
 Tried, with the built program on 4 cores: the example and each of its flaws; vim, less, top, watch and a curses program; about 60 terminal commands and odd texts beside tmux; 9,600 rows of random Unicode; styles, keys and queries; `before` commands that fail, hang, are killed or print odd text; programs that stop, crash, fork or save as they close; up to 32 jobs; windows up to 1000x500; and signals to the tester. There was no panic, and no program was left running. `before` did what its ticket says, apart from bug 3.
 
