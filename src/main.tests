@@ -694,3 +694,62 @@ test "shift with a sign is a mistake, since keyboards differ" {
     "everysize: plan:3: shift+/ depends on the keyboard, so write the character itself, as in: press ?\n",
   )
 }
+
+test "keys and text arrive as a terminal sends them, up to a label that never comes" {
+  lines = """
+    timeout 2s
+    wait Ready
+    type "a b"
+    press shift+space ctrl+X shift+tab
+    then Help
+    press q
+    wait Help
+    """
+
+  codes = "Ready\r\n61 20 62 20 18 1b 5b 5a"
+  app = pages("Ready", [("a b \u{18}\u{1b}[Z", codes), ("q", "{codes} 71")])
+  expect_report(app, lines, "--show 30x2", 1, """
+              1 |Ready                         |
+              2 |61 20 62 20 18 1b 5b 5a       |
+    then Help
+        "Help" never appeared after pressing q at 30x2
+              1 |Ready                         |
+              2 |61 20 62 20 18 1b 5b 5a 71    |
+
+    """)
+}
+
+test "a synchronized update that never ends is explained" {
+  expect_report(printer("Files\u{1b}[?2026h"), "timeout 1s", "--show 12x3", 1, """
+        a synchronized update never ended after starting at 12x3
+              1 |Files       |
+
+    """)
+}
+
+test "updates that follow each other with no gap are shown as a finished frame" {
+  frames =
+    List.filled_by(150, at => "\u{1b}[HCount {at % 3 + 1}\u{1b}[?2026l\u{1b}[?2026h\u{1b}[2J")
+  app = printer("\u{1b}[?2026h", 20ms, frames)
+  lines = "timeout 1s\nchangeable rows 1 columns 7"
+  expect_report(app, lines, "--show 12x3", 0, "          1 |Count ░     |\n")
+}
+
+test "a range includes its end, and a wide map is printed in parts" {
+  with_plans(() => {
+    Exec.register("app", printer("Files"))
+    write_file("plan", "run app\ncolumns 10..47/5\nrows 2")
+    expect run_command("plan --only 47x2") == CommandResult {
+      stdout: """
+        rows \\ columns  10  15  20  25  30  35  40  45
+                     2   -   -   -   -   -   -   -   -
+
+        rows \\ columns    47
+                     2  pass
+
+        9 sizes: 1 passed, 8 not tried. {untried}
+
+        """,
+    }
+  })
+}

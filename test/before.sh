@@ -180,3 +180,17 @@ wait "$tester" || status=$?
 test "$status" = 143 && test ! -s err && test ! -e starts || give_up
 grep -q '0 passed, 2 not tried' out
 expect_gone
+
+# A command has no terminal, and the program doesn't find what it left running.
+cat > reset.sh <<'RESET'
+sleep 60 &
+echo $! > pid
+if (: > /dev/tty); then echo a terminal; else echo no terminal; fi > found
+RESET
+cat > app.sh <<'APP'
+if [ -e /proc/$(cat pid) ]; then printf 'left, '; else printf 'gone, '; fi
+printf %s "$(cat found)"
+exec sleep 60
+APP
+passes 'before sh reset.sh' --show 20x2
+test "$(cat out)" = '          1 |gone, no terminal   |'
