@@ -6,7 +6,7 @@ import ./screen { Screen }
 // `screen` is the last one that was seen, and `last_change` has the cells that changed last.
 // `is_working` is set when the quiet time is up on a program that's at work, and stays set until a
 // look finds it idle. `worked_until` is the latest that such work can have ended.
-pub type Watch {
+pub type Settling {
   pub readonly screen: Screen,
   pub readonly changed_at: Duration = 0s,
   pub readonly last_change: List<Stretch> = [],
@@ -14,10 +14,10 @@ pub type Watch {
   pub readonly worked_until: Duration = 0s,
 }
 
-pub fn Watch.new(take screen: Screen) -> Watch { Watch { screen } }
+pub fn Settling.new(take screen: Screen) -> Settling { Settling { screen } }
 
 // Output that draws the same cells again isn't a change, and nor is one in a changeable region.
-pub fn Watch.see(edit self, take screen: Screen, changeable: [Region], now: Duration) {
+pub fn Settling.see(edit self, take screen: Screen, changeable: [Region], now: Duration) {
   require screen.window == @screen.window
   claim @screen == old screen
   claim @is_working == old @is_working and @worked_until == old @worked_until
@@ -36,29 +36,31 @@ pub fn Watch.see(edit self, take screen: Screen, changeable: [Region], now: Dura
   @screen = screen
 }
 
-pub fn Watch.is_still(self, quiet: Duration, now: Duration) -> Bool { now - @changed_at >= quiet }
+pub fn Settling.is_still(self, quiet: Duration, now: Duration) -> Bool {
+  now - @changed_at >= quiet
+}
 
 // The quiet time starts again at each change. It also does at the end of work that has outlasted
 // it, since a program may sleep until its next frame before it draws what it has worked out.
-fn Watch.is_quiet_time_up(self, quiet: Duration, now: Duration) -> Bool {
+fn Settling.is_quiet_time_up(self, quiet: Duration, now: Duration) -> Bool {
   @is_still(quiet, now) and now - @worked_until >= quiet
 }
 
 // Only output that's still coming can then keep the program from having rested.
-pub fn Watch.seems_rested(self, quiet: Duration, now: Duration) -> Bool {
+pub fn Settling.seems_rested(self, quiet: Duration, now: Duration) -> Bool {
   not @is_working and @is_quiet_time_up(quiet, now)
 }
 
 // Work that begins and ends within the quiet time is never asked about. If it started that time
 // again, a program that animates a changeable region would always be held until the timeout.
-pub fn Watch.needs_state(self, quiet: Duration, now: Duration) -> Bool {
+pub fn Settling.needs_state(self, quiet: Duration, now: Duration) -> Bool {
   claim result == (@is_working or (now - @changed_at >= quiet and now - @worked_until >= quiet))
 
   @is_working or @is_quiet_time_up(quiet, now)
 }
 
 // Takes whether the program was using the processor or a disk, just before `now`.
-pub fn Watch.see_state(edit self, is_working: Bool, now: Duration) {
+pub fn Settling.see_state(edit self, is_working: Bool, now: Duration) {
   claim @is_working == is_working
   claim @worked_until
     == if old @is_working or is_working { max(old @worked_until, now) } else { old @worked_until }
@@ -70,8 +72,8 @@ pub fn Watch.see_state(edit self, is_working: Bool, now: Duration) {
 
 // Output that's under way as a wait begins may be a frame from before it. The program can only turn
 // to its key or its new size once that's been read, so it counts as work.
-pub fn Watch.see_first_output(edit self, now: Duration) {
-  claim identical(self, Watch { ..old self, worked_until: max(old @worked_until, now) })
+pub fn Settling.see_first_output(edit self, now: Duration) {
+  claim identical(self, Settling { ..old self, worked_until: max(old @worked_until, now) })
 
   @worked_until = max(@worked_until, now)
 }
@@ -91,7 +93,7 @@ pub type Progress = waiting | settled | never_settled
 // partway through a frame at just that moment, so a frame gets its own timeout to end. Output that
 // doesn't pause may be a redraw whose changes are yet to come, so the screen has to stay still
 // through a whole timeout of it.
-pub fn Watch.progress(
+pub fn Settling.progress(
   self,
   activity: Activity,
   quiet: Duration,

@@ -8,8 +8,8 @@ import ./program { Ending, Interrupted, Program }
 import ./regions { Region }
 import ./routes { Route }
 import ./screen { Screen }
-import ./settling { Activity, Watch }
-import ./vigil { Vigil }
+import ./settling { Activity, Settling }
+import ./watch { Watch }
 import ./window { Window }
 
 pub type Outcome = settled(Screen) | stopped(Stop)
@@ -126,19 +126,19 @@ fn Trial.visit(edit self, route: Route, scene: Scene, is_first: Bool) -> Outcome
   claim if succeeds and is_first and result is :settled(_) { has_arrived(route) }
   claim before Trial.reach_screen(_, reached) { reached == scene }
   claim before Trial.wait_for(_, _, regions) { regions == scene.changeable }
-  claim before Trial.keep_watching(_, regions) { regions == scene.changeable }
+  claim before Trial.watch(_, regions) { regions == scene.changeable }
 
   // The first fresh start can't pass or fail without being watched, and no other run is watched.
   claim if succeeds and route.way == :fresh {
     if result is :settled(_) | :stopped(Stop { cause: :label_missing(_), .. }) {
-      Trial.keep_watching returned _
+      Trial.watch returned _
     }
   }
 
-  claim Trial.keep_watching.calls.size <= if route.way == :fresh { 1 } else { 0 }
+  claim Trial.watch.calls.size <= if route.way == :fresh { 1 } else { 0 }
 
   // Unless the watch finds something, the outcome is just what it would be without it.
-  claim if succeeds and Trial.keep_watching never failed {
+  claim if succeeds and Trial.watch never failed {
     match result {
       :settled(screen) if is_first => last Trial.follow returned reached and reached == screen
       :settled(screen) => last Trial.reach_screen returned reached and reached == screen
@@ -153,7 +153,7 @@ fn Trial.visit(edit self, route: Route, scene: Scene, is_first: Bool) -> Outcome
   }
 
   if route.way == :fresh and outcome.seemed_settled() {
-    @keep_watching(scene.changeable) catch Stop(stop) { return :stopped(stop) }
+    @watch(scene.changeable) catch Stop(stop) { return :stopped(stop) }
   }
 
   // Claims read changeable cells too, so it's the screen from before the watch that's judged.
@@ -243,25 +243,25 @@ fn Trial.pass_time(edit self, length: Duration) {
 // Fails with a Stop if the goal isn't met by the plan's timeout.
 fn Trial.wait_for(edit self, goal: Goal, changeable: [Region]) -> Screen {
   // The rule for settling gets the plan's own times, and the screen's regions.
-  claim before Watch.progress(_, _, quiet, timeout, _) {
+  claim before Settling.progress(_, _, quiet, timeout, _) {
     quiet == (old @script).quiet and timeout == (old @script).timeout
   }
 
-  claim before Watch.see(_, _, regions, _) { regions == changeable }
+  claim before Settling.see(_, _, regions, _) { regions == changeable }
   claim if succeeds and goal is :label(label) { labels.is_shown(result, label) }
   claim if succeeds and goal is not :label(_) {
-    last Watch.progress(watch, _, _, _, _) returned :settled and result == watch.screen
+    last Settling.progress(seen, _, _, _, _) returned :settled and result == seen.screen
   }
 
-  claim before Watch.see_state(_, is_working, _) {
+  claim before Settling.see_state(_, is_working, _) {
     last Program.is_working returned answer and is_working == (answer is not :ok(false))
   }
 
   // Short of the timeout, no screen is judged within a quiet time of any work that was seen.
   claim if succeeds and goal is not :label(_) {
-    last Watch.progress(_, _, quiet, timeout, now) returned :settled
+    last Settling.progress(_, _, quiet, timeout, now) returned :settled
       and (now >= timeout
-        or every Watch.see_state(_, is_working, at) returned _ {
+        or every Settling.see_state(_, is_working, at) returned _ {
           not is_working or now - at >= quiet
         })
   }
@@ -271,8 +271,8 @@ fn Trial.wait_for(edit self, goal: Goal, changeable: [Region]) -> Screen {
   }
 
   script = @script
-  var watch = Watch(Screen.of(@pane)), is_stale = false
-  var lack = unmet(goal, watch.screen, changeable)
+  var settling = Settling(Screen.of(@pane)), is_stale = false
+  var lack = unmet(goal, settling.screen, changeable)
   var whole_at = 0s  // This is when the screen was last seen with no update open.
   var heard_at = 0s, has_caught_up = false
 
@@ -283,52 +283,52 @@ fn Trial.wait_for(edit self, goal: Goal, changeable: [Region]) -> Screen {
   @frame_start = none
   loop {
     // No finished frame goes by unseen.
-    invariant if is_stale { @pane.is_updating() } else { watch.screen == Screen.of(@pane) }
+    invariant if is_stale { @pane.is_updating() } else { settling.screen == Screen.of(@pane) }
 
     // No work is forgotten.
-    invariant every Watch.see_state(_, is_working, at) returned _ {
-      not is_working or at <= watch.worked_until
+    invariant every Settling.see_state(_, is_working, at) returned _ {
+      not is_working or at <= settling.worked_until
     }
 
     // The time and the program's state are read before its output. So whatever it had drawn by
     // then is seen, however long other trials keep this one waiting.
     now = Clock.monotonic() - start
-    if watch.needs_state(script.quiet, now) and not is_draining {
+    if settling.needs_state(script.quiet, now) and not is_draining {
       // The work may have gone on since `now`, so its end gets a later reading.
       is_working = Program.is_working() is not :ok(false)
-      watch.see_state(is_working, Clock.monotonic() - start)
+      settling.see_state(is_working, Clock.monotonic() - start)
     }
 
     has_read = @read_frame()
     if has_read {
       is_stale = true
       heard_at = Clock.monotonic() - start
-      if not has_caught_up { watch.see_first_output(heard_at) }
+      if not has_caught_up { settling.see_first_output(heard_at) }
     }
 
-    is_deciding = watch.seems_rested(script.quiet, now)
+    is_deciding = settling.seems_rested(script.quiet, now)
     has_unshown = if has_read { @has_more_output(is_deciding) } else { is_draining }
     if not has_unshown { has_caught_up = true }
 
     if is_stale and not @pane.is_updating() {
-      watch.see(Screen.of(@pane), changeable, Clock.monotonic() - start)
-      lack = unmet(goal, watch.screen, changeable)
+      settling.see(Screen.of(@pane), changeable, Clock.monotonic() - start)
+      lack = unmet(goal, settling.screen, changeable)
       is_stale = false
     }
 
-    is_draining = has_read and has_unshown and watch.seems_rested(script.quiet, now)
-    if goal is :label(_) and lack is none { return watch.screen }
+    is_draining = has_read and has_unshown and settling.seems_rested(script.quiet, now)
+    if goal is :label(_) and lack is none { return settling.screen }
 
     if not @pane.is_updating() { whole_at = now }
     drawing_since = if @pane.is_updating() { some(whole_at) } else { none }
     activity = Activity { drawing_since, has_unshown, heard_at }
-    match watch.progress(activity, script.quiet, script.timeout, now) {
+    match settling.progress(activity, script.quiet, script.timeout, now) {
       :waiting => {}
-      :never_settled if watch.is_still(script.quiet, now) => fail @stop(:unfinished_frame)
-      :never_settled => fail @stop(:restless(watch.last_change))
+      :never_settled if settling.is_still(script.quiet, now) => fail @stop(:unfinished_frame)
+      :never_settled => fail @stop(:restless(settling.last_change))
       :settled => {
-        @still_for = now - watch.changed_at
-        cause = lack else return watch.screen
+        @still_for = now - settling.changed_at
+        cause = lack else return settling.screen
         if now >= script.timeout { fail @stop(cause) }
       }
     }
@@ -336,7 +336,7 @@ fn Trial.wait_for(edit self, goal: Goal, changeable: [Region]) -> Screen {
 }
 
 // Fails with a Stop if a screen that has just seemed settled changes before its stillness lasts.
-fn Trial.keep_watching(edit self, changeable: [Region]) {
+fn Trial.watch(edit self, changeable: [Region]) {
   // It never reads on past a finished frame that differs, and never ends well on one.
   claim before Trial.read_frame(trial) {
     trial.pane.is_updating() or look_alike(Screen.of(old @pane), Screen.of(trial.pane), changeable)
@@ -348,9 +348,9 @@ fn Trial.keep_watching(edit self, changeable: [Region]) {
 
   claim never fails Stop { cause: :label_missing(_), .. }
 
-  // It goes on for as long as the vigil says, and no longer.
-  claim if succeeds { last Vigil.standing returned :lasted }
-  claim before Trial.read_frame(_) { last Vigil.standing returned :watching }
+  // It goes on for as long as the watch says, and no longer.
+  claim if succeeds { last Watch.standing returned :lasted }
+  claim before Trial.read_frame(_) { last Watch.standing returned :watching }
   claim if succeeds and old @still_for < 1200ms {
     any Clock.monotonic returned start {
       any Clock.monotonic returned end { old @still_for + (end - start) >= 1200ms }
@@ -358,15 +358,15 @@ fn Trial.keep_watching(edit self, changeable: [Region]) {
   }
 
   start = Clock.monotonic()
-  var vigil = Vigil(Screen.of(@pane)), still_for = @still_for
+  var watch = Watch(Screen.of(@pane)), still_for = @still_for
   loop {
-    invariant if vigil.is_in_doubt {
+    invariant if watch.is_in_doubt {
       @pane.is_updating()
     } else {
-      look_alike(vigil.settled, Screen.of(@pane), changeable)
+      look_alike(watch.settled, Screen.of(@pane), changeable)
     }
 
-    match vigil.standing(still_for, @script.timeout) {
+    match watch.standing(still_for, @script.timeout) {
       :watching => {}
       :lasted => return
       :unfinished_frame => fail @stop(:unfinished_frame)
@@ -376,7 +376,7 @@ fn Trial.keep_watching(edit self, changeable: [Region]) {
     still_for = @still_for + (Clock.monotonic() - start)
     if not @read_frame() { continue }
 
-    cells = vigil.see(Screen.of(@pane), @pane.is_updating(), changeable)
+    cells = watch.see(Screen.of(@pane), @pane.is_updating(), changeable)
     if not cells.is_empty() {
       changed = @stop(:changed_late(cells))
       @pass_time(exit_gap)

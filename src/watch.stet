@@ -8,12 +8,12 @@ const lasting_stillness = 1200ms
 
 // A synchronized update that has touched the screen may yet put it back, so only its end tells.
 // The screen is in doubt until then.
-pub type Vigil { pub readonly settled: Screen, pub readonly is_in_doubt: Bool = false }
+pub type Watch { pub readonly settled: Screen, pub readonly is_in_doubt: Bool = false }
 
-pub fn Vigil.new(take settled: Screen) -> Vigil { Vigil { settled } }
+pub fn Watch.new(take settled: Screen) -> Watch { Watch { settled } }
 
 // Returns the cells that a finished frame has changed, if there are any.
-pub fn Vigil.see(
+pub fn Watch.see(
   edit self,
   screen: Screen,
   is_updating: Bool,
@@ -34,7 +34,7 @@ pub fn Vigil.see(
 pub type Standing = watching | lasted | unfinished_frame
 
 // `still_for` includes the time that it took the screen to seem settled.
-pub fn Vigil.standing(self, still_for: Duration, timeout: Duration) -> Standing {
+pub fn Watch.standing(self, still_for: Duration, timeout: Duration) -> Standing {
   claim (result == :lasted) == (still_for >= 1200ms and not @is_in_doubt)
   claim (result == :unfinished_frame) == (@is_in_doubt and still_for >= 1200ms + timeout)
 
