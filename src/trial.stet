@@ -1,10 +1,10 @@
 // Takes one running program through one route and the plan's keys, and waits for each screen.
-import tasks
 import extra/tui
 import ./compare { Stretch, differences, look_alike }
+import ./display { Display, Ended }
 import ./labels
 import ./plan { Scene, Script }
-import ./program { Ending, Interrupted, Program }
+import ./program { Ending, Program }
 import ./regions { Region }
 import ./routes { Route }
 import ./screen { Screen }
@@ -25,21 +25,6 @@ pub type Cause =
   | label_missing(Text)
   | ended(Ending)
 
-// Output with shorter gaps than this is one frame, so a clear and a redraw aren't two changes.
-const frame_gap = 5ms
-
-// Output that goes on for longer is looked at after every read, or nothing would be seen to move.
-const longest_frame = 30ms
-
-// Two bytes can cost a pass over the screen, so output goes to the pane in pieces, and what's left
-// after `longest_push` waits. Ordinary output never takes that long.
-const piece_bytes = 256
-const longest_push = 100ms
-
-// A synchronized update is drawn between these.
-const begin_sync = "\u{1b}[?2026h"
-const end_sync = "\u{1b}[?2026l"
-
 // This is about how often a window reports its size while its corner is dragged.
 const rapid_gap = 10ms
 
@@ -51,19 +36,8 @@ const exit_gap = 100ms
 // to start shows a blank one too.
 type Goal = stillness | content | label(Text)
 
-// `frame_start` is when the latest unbroken output began, and is none during a pause.
 // `still_for` is how long the latest screen that seemed settled was seen to stay the same.
-// `unshown` is the rest of a flood, or an update that has just begun. That's kept off the pane
-// until the frame before it has been seen, or updates with no gap between them would never be seen
-// whole.
-type Trial {
-  script: read Script,
-  pane: tui.Pane,
-  last_action: Text,
-  frame_start: MonotonicTime? = none,
-  still_for: Duration = 0s,
-  unshown: List<u8> = [],
-}
+type Trial { script: read Script, display: Display, last_action: Text, still_for: Duration = 0s }
 
 // Whether there's an outcome for each of the plan's screens, as far as one that stopped the run.
 pub fn is_whole(outcomes: [Outcome], script: Script) -> Bool {
@@ -97,16 +71,11 @@ pub fn run(script: Script, route: Route) -> List<Outcome> {
   }
 
   // A further screen's keys only come once the route's resizes are all done and have settled.
-  claim never uses Program.send except [Trial.reach_screen, Trial.show]
+  claim never uses Program.send except [Trial.reach_screen, Display.show]
   claim before Trial.reach_screen(_, scene) { scene == script.scenes[0] or has_arrived(route) }
 
   start = route.windows[0]
-
-  // With no scrollback, a window that grows has nothing to bring back from above.
-  var pane = tui.Pane.new(start.columns, start.rows, max_scrollback_lines: 0)
-  pane.set_colors(foreground: (229, 229, 229), background: (0, 0, 0))
-
-  var trial = Trial { script, pane, last_action: "starting at {start}" }
+  var trial = Trial { script, display: Display(start), last_action: "starting at {start}" }
   var outcomes = List<Outcome>()
   for at, scene in script.scenes {
     invariant if at == 0 { Program.resize never called } else { has_arrived(route) }
@@ -146,18 +115,22 @@ fn Trial.visit(edit self, route: Route, scene: Scene, is_first: Bool) -> Outcome
     }
   }
 
-  outcome = {
-    Outcome.settled(if is_first { @follow(route, scene) } else { @reach_screen(scene) })
-  } catch Stop(stop) {
-    :stopped(stop)
-  }
+  {
+    outcome = {
+      Outcome.settled(if is_first { @follow(route, scene) } else { @reach_screen(scene) })
+    } catch Stop(stop) {
+      :stopped(stop)
+    }
 
-  if route.way == :fresh and outcome.seemed_settled() {
-    @watch(scene.changeable) catch Stop(stop) { return :stopped(stop) }
-  }
+    if route.way == :fresh and outcome.seemed_settled() {
+      @watch(scene.changeable) catch Stop(stop) { return :stopped(stop) }
+    }
 
-  // Claims read changeable cells too, so it's the screen from before the watch that's judged.
-  outcome
+    // Claims read changeable cells too, so it's the screen from before the watch that's judged.
+    outcome
+  } catch Ended { ending } {
+    :stopped(@stop(:ended(ending)))
+  }
 }
 
 // A wait only blames a label for being missing if the screen seems settled without it.
@@ -188,7 +161,7 @@ fn Trial.follow(edit self, route: Route, scene: Scene) -> Screen {
   for at, window in route.windows[1..] {
     @resize(window)
     if route.way == :rapid and at + 2 < route.windows.size {
-      @pass_time(rapid_gap)
+      @display.read_for(rapid_gap)
     } else {
       screen = @wait_for(:stillness, scene.changeable)
     }
@@ -213,12 +186,12 @@ fn Trial.reach_screen(edit self, scene: Scene) -> Screen {
     match step {
       :wait_for(label) => _ = @wait_for(:label(label), scene.changeable)
       :press(key) => {
-        Program.send(@pane.encode_event(:key(key.key, key.mods), 0, 0))
-        @last_action = "pressing {key} at {@window()}"
+        Program.send(@display.pane.encode_event(:key(key.key, key.mods), 0, 0))
+        @last_action = "pressing {key} at {@display.window()}"
       }
       :write(text) => {
         Program.send(text)
-        @last_action = "typing \"{text}\" at {@window()}"
+        @last_action = "typing \"{text}\" at {@display.window()}"
       }
     }
   }
@@ -226,18 +199,10 @@ fn Trial.reach_screen(edit self, scene: Scene) -> Screen {
   @wait_for(:content, scene.changeable)
 }
 
-fn Trial.window(self) -> Window { Window { columns: @pane.columns, rows: @pane.rows } }
-
 fn Trial.resize(edit self, window: Window) {
-  @show(@unshown.size)
-  @pane.resize(window.columns, window.rows)
+  @display.resize(window)
   Program.resize(window)
   @last_action = "resizing to {window}"
-}
-
-fn Trial.pass_time(edit self, length: Duration) {
-  start = Clock.monotonic()
-  while Clock.monotonic() - start < length { _ = @listen() }
 }
 
 // Fails with a Stop if the goal isn't met by the plan's timeout.
@@ -267,11 +232,11 @@ fn Trial.wait_for(edit self, goal: Goal, changeable: [Region]) -> Screen {
   }
 
   claim if succeeds and goal is not :label(_) {
-    not @pane.is_updating() and result == Screen.of(@pane)
+    not @display.is_updating() and result == @display.screen()
   }
 
   script = @script
-  var settling = Settling(Screen.of(@pane)), is_stale = false
+  var settling = Settling(@display.screen()), is_stale = false
   var lack = unmet(goal, settling.screen, changeable)
   var whole_at = 0s  // This is when the screen was last seen with no update open.
   var heard_at = 0s, has_caught_up = false
@@ -280,10 +245,10 @@ fn Trial.wait_for(edit self, goal: Goal, changeable: [Region]) -> Screen {
   // only looked at after each read. If there's nothing to read, it needs one more ordinary look.
   var is_draining = false
   start = Clock.monotonic()
-  @frame_start = none
+  @display.end_frame()
   loop {
     // No finished frame goes by unseen.
-    invariant if is_stale { @pane.is_updating() } else { settling.screen == Screen.of(@pane) }
+    invariant if is_stale { @display.is_updating() } else { settling.screen == @display.screen() }
 
     // No work is forgotten.
     invariant every Settling.see_state(_, is_working, at) returned _ {
@@ -299,7 +264,7 @@ fn Trial.wait_for(edit self, goal: Goal, changeable: [Region]) -> Screen {
       settling.see_state(is_working, Clock.monotonic() - start)
     }
 
-    has_read = @read_frame()
+    has_read = @display.read_frame()
     if has_read {
       is_stale = true
       heard_at = Clock.monotonic() - start
@@ -307,11 +272,11 @@ fn Trial.wait_for(edit self, goal: Goal, changeable: [Region]) -> Screen {
     }
 
     is_deciding = settling.seems_rested(script.quiet, now)
-    has_unshown = if has_read { @has_more_output(is_deciding) } else { is_draining }
+    has_unshown = if has_read { @display.may_have_more(is_deciding) } else { is_draining }
     if not has_unshown { has_caught_up = true }
 
-    if is_stale and not @pane.is_updating() {
-      settling.see(Screen.of(@pane), changeable, Clock.monotonic() - start)
+    if is_stale and not @display.is_updating() {
+      settling.see(@display.screen(), changeable, Clock.monotonic() - start)
       lack = unmet(goal, settling.screen, changeable)
       is_stale = false
     }
@@ -319,8 +284,8 @@ fn Trial.wait_for(edit self, goal: Goal, changeable: [Region]) -> Screen {
     is_draining = has_read and has_unshown and settling.seems_rested(script.quiet, now)
     if goal is :label(_) and lack is none { return settling.screen }
 
-    if not @pane.is_updating() { whole_at = now }
-    drawing_since = if @pane.is_updating() { some(whole_at) } else { none }
+    if not @display.is_updating() { whole_at = now }
+    drawing_since = if @display.is_updating() { some(whole_at) } else { none }
     activity = Activity { drawing_since, has_unshown, heard_at }
     match settling.progress(activity, script.quiet, script.timeout, now) {
       :waiting => {}
@@ -338,19 +303,19 @@ fn Trial.wait_for(edit self, goal: Goal, changeable: [Region]) -> Screen {
 // Fails with a Stop if a screen that has just seemed settled changes before its stillness lasts.
 fn Trial.watch(edit self, changeable: [Region]) {
   // It never reads on past a finished frame that differs, and never ends well on one.
-  claim before Trial.read_frame(trial) {
-    trial.pane.is_updating() or look_alike(Screen.of(old @pane), Screen.of(trial.pane), changeable)
+  claim before Display.read_frame(shown) {
+    shown.is_updating() or look_alike((old @display).screen(), shown.screen(), changeable)
   }
 
   claim if succeeds {
-    look_alike(Screen.of(old @pane), Screen.of(@pane), changeable)
+    look_alike((old @display).screen(), @display.screen(), changeable)
   }
 
   claim never fails Stop { cause: :label_missing(_), .. }
 
   // It goes on for as long as the watch says, and no longer.
   claim if succeeds { last Watch.standing returned :lasted }
-  claim before Trial.read_frame(_) { last Watch.standing returned :watching }
+  claim before Display.read_frame(_) { last Watch.standing returned :watching }
   claim if succeeds and old @still_for < 1200ms {
     any Clock.monotonic returned start {
       any Clock.monotonic returned end { old @still_for + (end - start) >= 1200ms }
@@ -358,12 +323,12 @@ fn Trial.watch(edit self, changeable: [Region]) {
   }
 
   start = Clock.monotonic()
-  var watch = Watch(Screen.of(@pane)), still_for = @still_for
+  var watch = Watch(@display.screen()), still_for = @still_for
   loop {
     invariant if watch.is_in_doubt {
-      @pane.is_updating()
+      @display.is_updating()
     } else {
-      look_alike(watch.settled, Screen.of(@pane), changeable)
+      look_alike(watch.settled, @display.screen(), changeable)
     }
 
     match watch.standing(still_for, @script.timeout) {
@@ -374,12 +339,12 @@ fn Trial.watch(edit self, changeable: [Region]) {
 
     // As in a wait, the time is read before the output.
     still_for = @still_for + (Clock.monotonic() - start)
-    if not @read_frame() { continue }
+    if not @display.read_frame() { continue }
 
-    cells = watch.see(Screen.of(@pane), @pane.is_updating(), changeable)
+    cells = watch.see(@display.screen(), @display.is_updating(), changeable)
     if not cells.is_empty() {
       changed = @stop(:changed_late(cells))
-      @pass_time(exit_gap)
+      @display.read_for(exit_gap)
       fail changed
     }
   }
@@ -404,75 +369,6 @@ fn unmet(goal: Goal, screen: Screen, changeable: [Region]) -> Cause? {
   }
 }
 
-// Reads output up to the next pause, and returns false if there wasn't any.
-fn Trial.read_frame(edit self) -> Bool {
-  claim if succeeds { result or identical(@pane, old @pane) }
-  claim identical(@script, old @script)
-
-  had_unshown = not @unshown.is_empty()
-  if had_unshown { @show(@unshown.size) }
-  if not @unshown.is_empty() { return true }
-  if not @listen() { return had_unshown }
-  while @frame_start is some(start) and Clock.monotonic() - start < longest_frame { _ = @listen() }
-  true
-}
-
-// Whether the output that has just been read may not be all. A program that seemed asleep before it
-// may only have been waiting for room to write, so a look that can end the wait is made again. It
-// has really paused if it's asleep, and after that there's nothing to read.
-fn Trial.has_more_output(self, is_deciding: Bool) -> Bool {
-  not @unshown.is_empty()
-    or (is_deciding and Program.is_working() is not :ok(false))
-    or Program.has_unheard()
-}
-
-// Shows the program's next output on the pane, and returns false if there wasn't any.
-fn Trial.listen(edit self) -> Bool {
-  :ok(heard) = Program.listen(frame_gap) else fail Interrupted {}
-  match heard {
-    :output(bytes) => {
-      if @frame_start is none { @frame_start = Clock.monotonic() }
-      @unshown.extend(bytes)
-      @show(before_open_update(@unshown))
-      true
-    }
-    :silence => {
-      @frame_start = none
-      false
-    }
-    :ended(ending) => {
-      @show(@unshown.size)
-      fail @stop(:ended(ending))
-    }
-    :interrupted => fail Interrupted {}
-  }
-}
-
-// Moves the first `count` of the unshown bytes to the pane, or as many as there's time for.
-fn Trial.show(edit self, count: Int) {
-  start = Clock.monotonic()
-  var shown = 0
-  while shown < count and Clock.monotonic() - start < longest_push {
-    end = min(shown + piece_bytes, count)
-    replies = @pane.push(@unshown[shown..end])
-    if not replies.is_empty() { Program.send(replies) }
-    shown = end
-  }
-
-  @unshown.remove_range(0, shown)
-  if not tasks.yield_now() { fail Interrupted {} }
-}
-
-// Returns how many of the bytes come before an update that they begin and don't end.
-fn before_open_update(bytes: [u8]) -> Int {
-  for at in reverse 0..bytes.size {
-    if bytes[at..].starts_with(end_sync) { break }
-    if bytes[at..].starts_with(begin_sync) { return at }
-  }
-
-  bytes.size
-}
-
 fn Trial.stop(self, take cause: Cause) -> Stop {
-  Stop { cause, after: @last_action, screen: Screen.of(@pane) }
+  Stop { cause, after: @last_action, screen: @display.screen() }
 }
