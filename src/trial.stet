@@ -8,7 +8,7 @@ import ./program { Ending, Program }
 import ./regions { Region }
 import ./routes { Route }
 import ./screen { Screen }
-import ./settling { Activity, Settling }
+import ./settling { Settling }
 import ./watch { Watch }
 import ./window { Window }
 
@@ -208,14 +208,14 @@ fn Trial.resize(edit self, window: Window) {
 // Fails with a Stop if the goal isn't met by the plan's timeout.
 fn Trial.wait_for(edit self, goal: Goal, changeable: [Region]) -> Screen {
   // The rule for settling gets the plan's own times, and the screen's regions.
-  claim before Settling.progress(_, _, quiet, timeout, _) {
-    quiet == (old @script).quiet and timeout == (old @script).timeout
+  claim before Settling.progress(seen, _) {
+    seen.quiet == (old @script).quiet and seen.timeout == (old @script).timeout
   }
 
-  claim before Settling.see(_, _, regions, _) { regions == changeable }
+  claim before Settling.see_frame(_, _, regions, _) { regions == changeable }
   claim if succeeds and goal is :label(label) { labels.is_shown(result, label) }
   claim if succeeds and goal is not :label(_) {
-    last Settling.progress(seen, _, _, _, _) returned :settled and result == seen.screen
+    last Settling.progress(seen, _) returned :settled and result == seen.screen
   }
 
   claim before Settling.see_state(_, is_working, _) {
@@ -224,10 +224,10 @@ fn Trial.wait_for(edit self, goal: Goal, changeable: [Region]) -> Screen {
 
   // Short of the timeout, no screen is judged within a quiet time of any work that was seen.
   claim if succeeds and goal is not :label(_) {
-    last Settling.progress(_, _, quiet, timeout, now) returned :settled
-      and (now >= timeout
+    last Settling.progress(seen, now) returned :settled
+      and (now >= seen.timeout
         or every Settling.see_state(_, is_working, at) returned _ {
-          not is_working or now - at >= quiet
+          not is_working or now - at >= seen.quiet
         })
   }
 
@@ -235,20 +235,13 @@ fn Trial.wait_for(edit self, goal: Goal, changeable: [Region]) -> Screen {
     not @display.is_updating() and result == @display.screen()
   }
 
-  script = @script
-  var settling = Settling(@display.screen()), is_stale = false
+  var settling = Settling(@display.screen(), @script.quiet, @script.timeout)
   var lack = unmet(goal, settling.screen, changeable)
-  var whole_at = 0s  // This is when the screen was last seen with no update open.
-  var heard_at = 0s, has_caught_up = false
-
-  // The quiet time is up, and the program has been writing ever since. That isn't new work, so it's
-  // only looked at after each read. If there's nothing to read, it needs one more ordinary look.
-  var is_draining = false
   start = Clock.monotonic()
   @display.end_frame()
   loop {
     // No finished frame goes by unseen.
-    invariant if is_stale { @display.is_updating() } else { settling.screen == @display.screen() }
+    invariant @display.is_updating() or settling.screen == @display.screen()
 
     // No work is forgotten.
     invariant every Settling.see_state(_, is_working, at) returned _ {
@@ -258,43 +251,35 @@ fn Trial.wait_for(edit self, goal: Goal, changeable: [Region]) -> Screen {
     // The time and the program's state are read before its output. So whatever it had drawn by
     // then is seen, however long other trials keep this one waiting.
     now = Clock.monotonic() - start
-    if settling.needs_state(script.quiet, now) and not is_draining {
+    if settling.needs_state(now) {
       // The work may have gone on since `now`, so its end gets a later reading.
       is_working = Program.is_working() is not :ok(false)
       settling.see_state(is_working, Clock.monotonic() - start)
     }
 
-    has_read = @display.read_frame()
-    if has_read {
-      is_stale = true
-      heard_at = Clock.monotonic() - start
-      if not has_caught_up { settling.see_first_output(heard_at) }
+    if @display.read_frame() {
+      settling.see_output(Clock.monotonic() - start)
+      may_have_more = @display.may_have_more(is_deciding: settling.seems_rested(now))
+      if not @display.is_updating() {
+        settling.see_frame(@display.screen(), changeable, Clock.monotonic() - start)
+        lack = unmet(goal, settling.screen, changeable)
+      }
+
+      settling.see_flow(may_have_more, now)
+    } else {
+      settling.see_silence()
     }
 
-    is_deciding = settling.seems_rested(script.quiet, now)
-    has_unshown = if has_read { @display.may_have_more(is_deciding) } else { is_draining }
-    if not has_unshown { has_caught_up = true }
-
-    if is_stale and not @display.is_updating() {
-      settling.see(@display.screen(), changeable, Clock.monotonic() - start)
-      lack = unmet(goal, settling.screen, changeable)
-      is_stale = false
-    }
-
-    is_draining = has_read and has_unshown and settling.seems_rested(script.quiet, now)
+    settling.see_update(@display.is_updating(), now)
     if goal is :label(_) and lack is none { return settling.screen }
-
-    if not @display.is_updating() { whole_at = now }
-    drawing_since = if @display.is_updating() { some(whole_at) } else { none }
-    activity = Activity { drawing_since, has_unshown, heard_at }
-    match settling.progress(activity, script.quiet, script.timeout, now) {
+    match settling.progress(now) {
       :waiting => {}
-      :never_settled if settling.is_still(script.quiet, now) => fail @stop(:unfinished_frame)
-      :never_settled => fail @stop(:restless(settling.last_change))
+      :restless => fail @stop(:restless(settling.last_change))
+      :unfinished_frame => fail @stop(:unfinished_frame)
       :settled => {
         @still_for = now - settling.changed_at
         cause = lack else return settling.screen
-        if now >= script.timeout { fail @stop(cause) }
+        if now >= settling.timeout { fail @stop(cause) }
       }
     }
   }
