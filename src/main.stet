@@ -2,10 +2,10 @@ import cli
 import io
 import sockets
 import system
+import ./children { Pty }
 import ./explain
 import ./plan { Plan }
 import ./program { Program }
-import ./pty { Pty }
 import ./report { Report }
 import ./routes { Route }
 import ./survey
@@ -31,20 +31,20 @@ fn run_route(plan: Plan, route: Route) -> List<Outcome> {
   claim after Pty.start returned _ { Pty.close called }
 
   // The resets run once each, in order, as far as one that fails. Only then does the program start.
-  claim before pty.run_reset(reset, _) {
-    plan.resets.get(pty.run_reset.calls.size) == reset and pty.run_reset never failed
+  claim before children.run_reset(reset, _) {
+    plan.resets.get(children.run_reset.calls.size) == reset and children.run_reset never failed
   }
 
   claim before Pty.start(_, _) {
-    pty.run_reset.calls.size == plan.resets.size
-      and pty.run_reset never failed
+    children.run_reset.calls.size == plan.resets.size
+      and children.run_reset never failed
       and Pty.start never called
   }
 
   // A run whose reset failed has no screens to judge.
-  claim if pty.run_reset failed _ { fails }
+  claim if children.run_reset failed _ { fails }
 
-  for reset in plan.resets { pty.run_reset(reset, plan.reset_timeout) }
+  for reset in plan.resets { children.run_reset(reset, plan.reset_timeout) }
 
   var terminal = Pty.start(plan.command, route.windows[0])
   outcomes = with Program = edit terminal { trial.run(plan.script, route) } catch e {
@@ -57,7 +57,7 @@ fn run_route(plan: Plan, route: Route) -> List<Outcome> {
 }
 
 fn show_screens(plan: Plan, window: Window) -> u8 {
-  claim before io.write_stdout(_) { pty.run_reset never failed }
+  claim before io.write_stdout(_) { children.run_reset never failed }
 
   outcomes = run_route(plan, Route { way: :preview, windows: [window] })
   var text = ""
@@ -124,7 +124,7 @@ fn run(options: Options) -> u8 {
         line = if mistake.line is some(number) { ":{number}" } else { "" }
         complain("{options.plan.text()}{line}: {mistake.message}")
       }
-      pty.CannotStart(reason) => complain(reason.message)
+      children.CannotStart(reason) => complain(reason.message)
       io.Error(reason) => complain(reason.unquoted())
       program.Interrupted(_) => 1
     }
