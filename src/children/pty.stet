@@ -10,6 +10,7 @@ pub type Pty {
   unsent: List<u8> = [],
   unheard: List<u8> = [],
   has_exited: Bool = false,
+  is_reaped: Bool = false,
 }
 
 // A program that floods the terminal with queries, and never reads the replies, loses the rest.
@@ -53,6 +54,7 @@ pub fn Pty.close(take self) {
   claim before Exec.signal(_, signal, _) { signal == :kill and Net.close called }
   claim before ProcessControl.signal(_, signal) { signal == :kill and Net.close called }
 
+  if @is_reaped { return }  // It exited by itself, and `collect_ending` has done the closing.
   @hang_up()
   _ = tasks.uncanceled(kill_patience, () => reap(@child))
 }
@@ -87,7 +89,7 @@ fn Pty.ends_within(self, patience: Duration) -> Bool {
 
 pub Pty is Program {
   fn listen(edit self, patience: Duration) -> Program.listen {
-    if @has_exited { return :ok(@end()) }
+    if @has_exited { return :ok(@collect_ending()) }
     @flush()
     var bytes = replace(edit @unheard, [])
     wait = if bytes.is_empty() { patience } else { 0s }
@@ -103,7 +105,7 @@ pub Pty is Program {
 
     // A program may close its terminal and carry on, which looks like silence.
     has_ended = @has_exited or (result is :closed | :malformed and @ends_within(patience))
-    :ok(if has_ended { @end() } else { :silence })
+    :ok(if has_ended { @collect_ending() } else { :silence })
   }
 
   fn send(edit self, input: [u8]) {
@@ -131,8 +133,12 @@ fn Pty.flush(edit self) {
   }
 }
 
-// A window closes when its program exits, so what that has left running gets to save too.
-fn Pty.end(self) -> Heard {
+// Finds how a program that has exited by itself ended. That's only known once all that it started
+// has gone, so its terminal is closed here, as a window would be, and those get to save too. If
+// Ctrl-C cuts the reaping short, `close` finishes it.
+fn Pty.collect_ending(edit self) -> Heard {
   @hang_up()
-  if reap(@child) is some(ending) { :ended(ending) } else { :interrupted }
+  ending = reap(@child) else return :interrupted
+  @is_reaped = true
+  :ended(ending)
 }
