@@ -76,7 +76,7 @@ fn threads_from(root: Int) -> List<Thread> {
         id,
         state: field(status, "State:")?.first(),
         session: number(status, "NSsid:"),
-        ignores_hangup: has_hangup(field(status, "SigIgn:")),
+        ignores_hangup: ignores_hangup(status),
         switches: (
           number(status, "voluntary_ctxt_switches:"),
           number(status, "nonvoluntary_ctxt_switches:"),
@@ -103,7 +103,7 @@ fn number(status: [u8], name: Str) -> Int? {
   (try value.words().first()).to_int()
 }
 
-// A set of signals is a number in hex, whose lowest bit is SIGHUP.
-fn has_hangup(signals: [u8]?) -> Bool {
-  signals?.last()?.to_digit(16) is some(digit) and digit % 2 == 1
+// The set of ignored signals is a number in hex, whose lowest bit is SIGHUP.
+fn ignores_hangup(status: [u8]) -> Bool {
+  field(status, "SigIgn:")?.last()?.to_digit(16) is some(digit) and digit % 2 == 1
 }

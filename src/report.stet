@@ -3,7 +3,7 @@ import unicode
 import ./judge { Verdict }
 import ./window { Window }
 
-// `fresh` is the verdict on the fresh starts alone.
+// The record of one whole try of a size. `fresh` is the verdict on the fresh starts alone.
 pub data Tried { verdict: Verdict, fresh: Verdict, explanation: Text }
 
 // `tried` only has the sizes at which every route was run. `unconfirmed` counts those that never

@@ -26,18 +26,6 @@ pub fn Screen.cell(self, row: Int, column: Int) -> read Cell {
   @lines[row - 1][column - 1]
 }
 
-// Returns a row's characters, with the spaces at its end.
-pub fn Screen.row_text(self, row: Int) -> Text { text_of(@lines[row - 1]) }
-
-pub fn text_of(cells: [Cell]) -> Text {
-  var text = ""
-  for cell in cells {
-    if not cell.is_right_half { text.add(cell.text) }
-  }
-
-  text
-}
-
 // A frame gives out its rows as runs of text, so this finds where each cell's text begins. `row`
 // counts from 0, as it does in a frame.
 fn cells_of(runs: [tui.Run], row: Int, edit ruler: Ruler) -> List<Cell> {

@@ -1,8 +1,8 @@
-import ./helpers { draw }
+import ./helpers { draw, row_text, text_of }
 
 test "text lands in the cells that it was sent to" {
   screen = draw("6x3", "ab\u{1b}[3;5Hcd")
-  expect [1, 2, 3].map(row => screen.row_text(row)) == ["ab    ", "      ", "    cd"]
+  expect [1, 2, 3].map(row => row_text(screen, row)) == ["ab    ", "      ", "    cd"]
 }
 
 test "a wide character takes two cells, and a mark takes none" {
@@ -77,7 +77,7 @@ test "the parts of an emoji are joined only if they were sent together" {
   expect draw("6x1", "👍\u{1b}[1;3H🏽|").cell(1, 5).text == "|"
   expect draw("6x1", "❤\u{1b}[P🏽|").cell(1, 4).text == "|"
   expect draw("6x1", " 🏽\u{200d}|").cell(1, 4).text == "|"
-  expect draw("6x1", "\u{a0}\u{302e}|").row_text(1).starts_with("\u{a0}\u{302e}|")
+  expect row_text(draw("6x1", "\u{a0}\u{302e}|"), 1).starts_with("\u{a0}\u{302e}|")
   expect draw("6x1", "aa❤|\r❤\u{fe0f}\u{200d}").cell(1, 4).text == "|"
 }
 

@@ -2,7 +2,7 @@
 import io
 import tasks
 import ./explain
-import ./judge { Run, deserved, deserved_on }
+import ./judge { Run, Verdict, deserved, deserved_on }
 import ./plan { Plan, Scene, Script }
 import ./program { Interrupted }
 import ./report { Report, Tried }
@@ -137,11 +137,14 @@ fn assess(runs: [Run], script: Script) -> Tried {
   Tried {
     verdict: judge.worst(parts.map(part => part.verdict)),
     fresh: judge.worst(parts.map(part => part.fresh)),
-    explanation: parts.map(part => part.explanation).join(""),
+    explanation: parts.map(part => part.section).join(""),
   }
 }
 
-fn assess_screen(runs: [Run], at: Size, scene: Scene) -> Tried {
+// What one screen adds to its size's record. `section` is its part of the explanation.
+data AssessedScreen { verdict: Verdict, fresh: Verdict, section: Text }
+
+fn assess_screen(runs: [Run], at: Size, scene: Scene) -> AssessedScreen {
   require not runs.is_empty()
   claim result.verdict == deserved_on(runs, at, scene)
   claim (result.verdict == :passed) == every run in runs { run.has_no_flaw_on(at, runs[0], scene) }
@@ -150,9 +153,9 @@ fn assess_screen(runs: [Run], at: Size, scene: Scene) -> Tried {
   }
 
   found = judge.findings(runs, at, scene)
-  Tried {
+  AssessedScreen {
     verdict: judge.verdict(found),
     fresh: judge.verdict(found.filter(finding => finding.route.way.is_fresh)),
-    explanation: explain.section(found, scene),
+    section: explain.section(found, scene),
   }
 }

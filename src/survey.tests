@@ -1,7 +1,6 @@
 import sim
 import ./fake_app { FakeApp, Flaw }
 import ./helpers { draw, size }
-import ./judge { Verdict }
 import ./program { Program }
 import ./plan
 import ./playback { Cue, Playback, prints }

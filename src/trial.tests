@@ -1,8 +1,7 @@
 import sim
 import tasks
-import ./screen { text_of }
 import ./fake_app { FakeApp, Flaw }
-import ./helpers { size }
+import ./helpers { row_text, size, text_of }
 import ./plan
 import ./playback { Cue, Playback, Spell, Stall, prints }
 import ./program { Interrupted }
@@ -192,7 +191,7 @@ test "a query within an update is answered, and last words there are kept" {
 
   with Program = Playback(cues) {
     result = run(Script {}, Route { way: :preview, windows: [size("8x1")] })
-    expect result is [:stopped(stop)] and stop.screen.row_text(1) == "AppOops "
+    expect result is [:stopped(stop)] and row_text(stop.screen, 1) == "AppOops "
     expect Program.send.calls.map(call => call.args.input.utf8_lossy()) == ["\u{1b}[1;4R"]
   }
 }
