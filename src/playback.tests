@@ -3,6 +3,10 @@ import tasks
 import ./program { Heard, Program }
 import ./window { Window }
 
+// A synchronized update is drawn between these.
+pub const begin_update = "\u{1b}[?2026h"
+pub const end_update = "\u{1b}[?2026l"
+
 // `at` counts from the program's start.
 pub data Cue { at: Duration, heard: Heard }
 

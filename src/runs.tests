@@ -24,6 +24,9 @@ pub fn summary(outcomes: [Outcome]) -> Text {
     .join(" then ")
 }
 
+// This is the summary if the watch finds a change just after "App".
+pub const changed_late = "changed_late([Stretch \{ row: 1, columns: 4 }]) after starting at 8x1"
+
 // Returns the summary of a run of the program that answers its keys and its window.
 pub fn run_fake(flaw: Flaw, sizes: Str, lines: Str = "", way: Way = :detour) -> Text {
   with Program = FakeApp(flaw, size(sizes.cut(' ').0)) { summary(run_plan(lines, way, sizes)) }
