@@ -1,6 +1,34 @@
 import ./helpers { row_text }
 import ./playback { Cue, Playback, begin_update, end_update, prints }
-import ./runs { app, play, run_plan, summary }
+import ./runs { Pause, Settings, app, play, run_plan, summary, try_recording }
+
+// A program that's always drawing. Each update wipes the screen and draws it again over 10 to
+// 40 ms, and the next begins 0 to 8 ms after it ends, in the same piece of output if that's 0.
+data Cadence { length: Length, gap: Gap }
+type Length = Int where 10 <= it <= 40
+type Gap = Int where 0 <= it <= 8
+
+// The second row's third cell changes in every `period`th update.
+fn always_drawing(cadence: Cadence, period: Int) -> List<Cue> {
+  opening = "\u{1b}[?2026h\u{1b}[2J\u{1b}[HAp"
+  var cues: List<Cue> = [prints(0s, "\u{1b}[?1049h{opening}")], at = 0s, count = 0
+  while at < 15s {
+    count += 1
+    at += 1ms * cadence.length
+    ending = "p\u{1b}[2;3H{count / period % 10}\u{1b}[?2026l"
+    cues.append(
+      if cadence.gap == 0 {
+        [prints(at, ending + opening)]
+      } else {
+        [prints(at, ending), prints(at + 1ms * cadence.gap, opening)]
+      }
+    )
+
+    at += 1ms * cadence.gap
+  }
+
+  cues
+}
 
 // Its output is always ready, so listening to it never waits. It ends after a while, in case the
 // tester doesn't stop.
@@ -59,6 +87,17 @@ test "the update that follows a finished one is waited for, even on a screen tha
   ]
 
   expect play(app(cues), way: :preview).shown == "App1"
+}
+
+test "a program that's always drawing is judged on its finished frames, however close they are" (
+  cadence: Cadence,
+  period: Pause,
+  settings: Settings,
+) {
+  cues = always_drawing(cadence, period)
+  lines = "changeable rows 2 columns 3\nonce App"
+  expect try_recording(cues, settings, lines) == try_recording([prints(0s, "App")], settings, lines)
+  expect try_recording(cues, settings).verdict == :unsettled
 }
 
 test "output that never pauses doesn't keep a run from being interrupted" {

@@ -4,7 +4,9 @@ import ./helpers { size, text_of }
 import ./plan
 import ./playback { Cue, Playback, Spell, Stall, prints }
 import ./program { Program }
+import ./report { Tried }
 import ./routes { Route, Way }
+import ./survey
 import ./trial { Outcome }
 import ./window { Window }
 
@@ -67,4 +69,35 @@ pub fn play(
     inputs: playback.inputs,
     resizes: playback.resizes,
   }
+}
+
+// These count in steps of 50 ms.
+pub type Pause = Int where 1 <= it <= 20
+pub type Quiet = Int where 1 <= it <= 30
+pub type Timeout = Int where 1 <= it <= 40
+
+// What a plan may ask for, rightly or not.
+pub table Request | line: Str {
+  nothing         | ""
+  key             | "press a"
+  label           | "wait App"
+  label_and_key   | "wait App\npress a"
+  absent_label    | "wait Help"
+  broken_claim    | "visible Help"
+}
+
+pub data Settings { request: Request, quiet: Quiet, slack: Timeout, is_busy: Bool }
+
+pub fn Settings.lines(self) -> Text {
+  "{@request.line}\nquiet {50 * @quiet}ms\ntimeout {50 * (@quiet + @slack)}ms"
+}
+
+// Tries a recording on every route to 8x2, by way of 6x2.
+pub fn try_recording(cues: [Cue], settings: Settings, lines: Str = "") -> Tried {
+  parsed = plan.parse("run app\nsizes 6x2 8x2\n{settings.lines()}\n{lines}")
+  report = survey.run(parsed, [size("8x2")], jobs: 1, shows_progress: false, route => {
+    with Program = Playback(cues, settings.is_busy) { trial.run(parsed.script, route) }
+  })
+
+  report.tried[size("8x2")]
 }

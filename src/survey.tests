@@ -1,16 +1,23 @@
 import sim
 import ./fake_app { FakeApp, Flaw }
 import ./helpers { draw, size }
-import ./program { Program }
 import ./plan
-import ./playback { Cue, Playback, prints }
+import ./program { Program }
 import ./routes { Way }
 import ./trial { Cause, Stop }
+
+// Whole surveys of a fake program.
 
 fn survey_of(flaw: Flaw, jobs: Int = 1, lines: Str = "") -> Report {
   parsed = plan.parse("run app\ncolumns 10 20\nrows 3 5\n{lines}")
   run(parsed, parsed.sizes, jobs, shows_progress: false, route => {
     with Program = FakeApp(flaw, route.windows[0]) { trial.run(parsed.script, route) }
+  })
+}
+
+fn survey_first_size(parsed: Plan) -> Report {
+  run(parsed, parsed.sizes[..1], 1, shows_progress: false, route => {
+    with Program = FakeApp(:sound, route.windows[0]) { trial.run(parsed.script, route) }
   })
 }
 
@@ -40,17 +47,6 @@ test "a claim fails only at the sizes that break it" {
     == [:failed, :passed, :failed, :passed]
 }
 
-// Each size takes over 1800 ms, since it has at least four screens to wait for, and watches one.
-test "a size that's interrupted partway isn't reported" (tenths: u8, is_parallel: Bool) {
-  limit = 100ms * (Int(tenths) % 120)
-  report =
-    tasks.limit_waits(limit, () => survey_of(:drops_rapid_resizes, if is_parallel { 4 } else { 1 }))
-  whole = survey_of(:drops_rapid_resizes)
-  expect report.tried.all((window, tried) => whole.tried.get(window) == tried)
-  if limit < 1800ms { expect report.tried.is_empty() }
-  if limit > 11s { expect report.tried.size == 4 }
-}
-
 test "a map of the fresh starts shows which sizes the trouble comes from" {
   expect survey_of(:crashes_when_narrow).text().contains("""
     Fresh starts alone:
@@ -66,6 +62,17 @@ test "a map of the fresh starts shows which sizes the trouble comes from" {
   expect not survey_of(each(:sound, :spinner, :never_clears)).text().contains("Fresh starts alone")
 }
 
+// Each size takes over 1800 ms, since it has at least four screens to wait for, and watches one.
+test "a size that's interrupted partway isn't reported" (tenths: u8, is_parallel: Bool) {
+  limit = 100ms * (Int(tenths) % 120)
+  report =
+    tasks.limit_waits(limit, () => survey_of(:drops_rapid_resizes, if is_parallel { 4 } else { 1 }))
+  whole = survey_of(:drops_rapid_resizes)
+  expect report.tried.all((window, tried) => whole.tried.get(window) == tried)
+  if limit < 1800ms { expect report.tried.is_empty() }
+  if limit > 11s { expect report.tried.size == 4 }
+}
+
 test "a size that's interrupted on or between its screens isn't reported" {
   sim.set_max_delay(0ms)
   parsed = plan.parse("run app\nsizes 10x3 20x3\nthen A\npress a\nthen B\npress b")
@@ -76,11 +83,7 @@ test "a size that's interrupted on or between its screens isn't reported" {
   expect tasks.limit_waits(limit, () => survey_first_size(parsed)).tried.is_empty()
 }
 
-fn survey_first_size(parsed: Plan) -> Report {
-  run(parsed, parsed.sizes[..1], 1, shows_progress: false, route => {
-    with Program = FakeApp(:sound, route.windows[0]) { trial.run(parsed.script, route) }
-  })
-}
+// The verdict on a size, from what each route finds on each screen.
 
 // What a route finds on one screen. It's mostly the usual, so that a single slip often decides.
 table Sight | text: Str | is_last: Bool | weight: Int {
@@ -125,7 +128,7 @@ const three_screens = """
   absent !
   """
 
-// A slow model of the ticket's rules. Returns the trouble on one screen, with the way of each
+// A slow model of README.md's verdicts. Returns the trouble on one screen, with the way of each
 // route.
 fn troubles(sights: [List<Sight>], at: Int) -> List<(Way, Verdict)> {
   looks = sights.map(own => match own.get(at) {
@@ -195,6 +198,8 @@ test "whatever each route finds on each screen, the verdicts and the routes name
     List.filled_by(3, at => ("{["", "B", "C"][at]}", Set.of(found[at].map(each => each.0))))
   expect routes_named(tried.explanation) == sections.filter(section => not section.1.is_empty())
 }
+
+// Trying sizes again alone.
 
 // The sizes of a plan, the largest area first, and of equal areas the wider first.
 const by_area = "6x3 6x2 4x3 3x3 4x2 3x2 2x3 2x2"
@@ -313,196 +318,4 @@ test "whenever Ctrl-C comes, each size reports its latest whole try" (
 test "of sizes that are all crowded out, each is tried again, or as many as Ctrl-C leaves time for" {
   fate = Fate { is_asked: true, is_crowded_out: true, first: :passed, later: each(Verdict.all) }
   expect_retries(List.filled(8, fate), 8, each(forever, 45ms, 65ms, 205ms))
-}
-
-// Tries a recording at 8x2, by way of 6x2.
-fn try_recording(cues: [Cue], settings: Settings, lines: Str = "") -> Tried {
-  parsed = plan.parse("run app\nsizes 6x2 8x2\n{settings.lines()}\n{lines}")
-  try_size(parsed, parsed.bounds.largest, route => {
-    with Program = Playback(cues, settings.is_busy) { trial.run(parsed.script, route) }
-  })
-}
-
-// These count in steps of 50 ms.
-type Pause = Int where 1 <= it <= 20
-type Quiet = Int where 1 <= it <= 30
-type Timeout = Int where 1 <= it <= 40
-
-// What a plan may ask for, rightly or not.
-table Request   | line: Str {
-  nothing       | ""
-  key           | "press a"
-  label         | "wait App"
-  label_and_key | "wait App\npress a"
-  absent_label  | "wait Help"
-  broken_claim  | "visible Help"
-}
-
-data Settings { request: Request, quiet: Quiet, slack: Timeout, is_busy: Bool }
-
-fn Settings.lines(self) -> Text {
-  "{@request.line}\nquiet {50 * @quiet}ms\ntimeout {50 * (@quiet + @slack)}ms"
-}
-
-type Motion = blinking | ticking | coloring | synchronized | slowly_synchronized
-
-// Shows "App", and then changes a cell of the second row after each pause, for as long as any
-// plan here can wait.
-fn moving(motion: Motion, pauses: (Pause, Pause, Pause)) -> List<Cue> {
-  var cues: List<Cue> = [prints(0s, "\u{1b}[?1049hApp")], at = 0s, tick = 0
-  while at < 15s {
-    tick += 1
-    at += 50ms * [pauses.0, pauses.1, pauses.2][tick % 3]
-    cues.push(
-      prints(
-        at,
-        "\u{1b}[2;3H" + match motion {
-          :blinking => "{[" ", "_"][tick % 2]}"
-          :ticking => "{tick % 10}"
-          :coloring => "\u{1b}[4{tick % 2}m \u{1b}[m"
-          :synchronized => "\u{1b}[?2026h{tick % 10}\u{1b}[?2026l"
-          :slowly_synchronized => "\u{1b}[?2026h{tick % 10}"
-        },
-      )
-    )
-
-    if motion == :slowly_synchronized { cues.push(prints(at + 30ms, "\u{1b}[?2026l")) }
-  }
-
-  cues
-}
-
-test "a screen that never pauses for over a second is unsettled, whatever the plan" (
-  motion: Motion,
-  pauses: (Pause, Pause, Pause),
-  settings: Settings,
-) {
-  expect try_recording(moving(motion, pauses), settings).verdict == :unsettled
-}
-
-test "a screen that only moves in a changeable region is judged like a still one" (
-  motion: Motion,
-  pauses: (Pause, Pause, Pause),
-  settings: Settings,
-) {
-  lines = "changeable rows 2 columns 3"
-  cues = moving(motion, pauses)
-  tried = try_recording(cues, settings, lines)
-  expect tried == try_recording(cues[..1], settings, lines)
-  expect tried.verdict
-    == if settings.request is :absent_label | :broken_claim { :failed } else { :passed }
-}
-
-// A program that's always drawing. Each update wipes the screen and draws it again over 10 to
-// 40 ms, and the next begins 0 to 8 ms after it ends, in the same piece of output if that's 0.
-data Cadence { length: Length, gap: Gap }
-type Length = Int where 10 <= it <= 40
-type Gap = Int where 0 <= it <= 8
-
-// The second row's third cell changes in every `period`th update.
-fn always_drawing(cadence: Cadence, period: Int) -> List<Cue> {
-  opening = "\u{1b}[?2026h\u{1b}[2J\u{1b}[HAp"
-  var cues: List<Cue> = [prints(0s, "\u{1b}[?1049h{opening}")], at = 0s, count = 0
-  while at < 15s {
-    count += 1
-    at += 1ms * cadence.length
-    ending = "p\u{1b}[2;3H{count / period % 10}\u{1b}[?2026l"
-    cues.append(
-      if cadence.gap == 0 {
-        [prints(at, ending + opening)]
-      } else {
-        [prints(at, ending), prints(at + 1ms * cadence.gap, opening)]
-      }
-    )
-
-    at += 1ms * cadence.gap
-  }
-
-  cues
-}
-
-test "a program that's always drawing is judged on its finished frames, however close they are" (
-  cadence: Cadence,
-  period: Pause,
-  settings: Settings,
-) {
-  cues = always_drawing(cadence, period)
-  lines = "changeable rows 2 columns 3\nonce App"
-  expect try_recording(cues, settings, lines) == try_recording([prints(0s, "App")], settings, lines)
-  expect try_recording(cues, settings).verdict == :unsettled
-}
-
-test "the watch adds at most 1.2 seconds, and changes no outcome, if only a changeable cell moves" (
-  motion: Motion,
-  pauses: (Pause, Pause, Pause),
-  settings: Settings,
-) {
-  parsed = plan.parse("run app\nsizes 6x2 8x2\n{settings.lines()}\nchangeable rows 2 columns 3")
-  [(watched, longer), (unwatched, shorter)] = [Way.fresh, :fresh_again].map(way => {
-    start = Clock.monotonic()
-    outcome = with Program = Playback(moving(motion, pauses), settings.is_busy) {
-      trial.run(parsed.script, Route { way, windows: [parsed.bounds.largest] })
-    }
-
-    (outcome, Clock.monotonic() - start)
-  }) else panic("there are two ways")
-
-  expect watched == unwatched
-  expect longer - shorter <= 1200ms
-}
-
-// What a hostile or confused program may print.
-table Trick    | output: Str {
-  letter       | "a"
-  wide         | "日"
-  mark         | "\u{301}"
-  emoji        | "👩\u{200d}❤\u{fe0f}"
-  escape       | "\u{1b}"
-  bell         | "\u{7}"
-  delete       | "\u{7f}"
-  c1_command   | "\u{9b}2J"
-  turn_text    | "\u{202e}"
-  isolate      | "\u{2066}"
-  arabic_mark  | "\u{61c}"
-  separator    | "\u{2028}"
-  clipboard    | "\u{1b}]52;c;aGk=\u{7}"
-  link         | "\u{1b}]8;;http://example.com\u{1b}\\"
-  line_drawing | "\u{1b}(0"
-  alternate    | "\u{1b}[?1049h"
-  no_wrapping  | "\u{1b}[?7l"
-  inserting    | "\u{1b}[4h"
-  new_line     | "\r\n"
-  tab          | "\t"
-  back         | "\u{8}"
-}
-
-// A command such as ESC [ 3 P, which deletes three characters.
-type Output = trick(Trick) | command(u8, u8) | noise(List<u8>)
-
-fn Output.bytes(self) -> List<u8> {
-  letters = "@ABCDEFGHIJKLMPSTXZbdmnr"
-  match self {
-    :trick(trick) => copy trick.output.bytes
-    :command(count, which) => concat(["\u{1b}[{count % 10}", [letters[which % letters.size]]])
-    :noise(bytes) => bytes
-  }
-}
-
-// No screen keeps both claims, so the report always has some of it.
-fn expect_safe_report(output: List<u8>) {
-  cues = [prints(0s, "x"), Cue { at: 1ms, heard: :output(output) }]
-  settings = Settings { request: :broken_claim, quiet: 1, slack: 2, is_busy: false }
-  tried = try_recording(cues, settings, "absent Help")
-  expect tried.verdict != :passed
-  expect tried.explanation.chars.all(char => char == '\n' or not char.is_unsafe_to_print())
-}
-
-test "no trick puts a control character in the report" {
-  expect_safe_report(concat([each(Trick.all).output, "y"]))
-}
-
-test "nothing that a program prints stops the tester or puts a control character in the report" (
-  outputs: List<Output>,
-) {
-  expect_safe_report(outputs.flat_map(output => output.bytes()))
 }

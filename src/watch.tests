@@ -1,7 +1,35 @@
 import sim
-import ./playback { Cue, Stall, begin_update, end_update, prints }
+import ./playback { Cue, Playback, Stall, begin_update, end_update, prints }
 import ./routes { Way }
-import ./runs { Played, app, changed_late, play }
+import ./runs { Pause, Played, Settings, app, changed_late, play, try_recording }
+
+type Motion = blinking | ticking | coloring | synchronized | slowly_synchronized
+
+// Shows "App", and then changes a cell of the second row after each pause, for as long as any
+// plan here can wait.
+fn moving(motion: Motion, pauses: (Pause, Pause, Pause)) -> List<Cue> {
+  var cues: List<Cue> = [prints(0s, "\u{1b}[?1049hApp")], at = 0s, tick = 0
+  while at < 15s {
+    tick += 1
+    at += 50ms * [pauses.0, pauses.1, pauses.2][tick % 3]
+    cues.push(
+      prints(
+        at,
+        "\u{1b}[2;3H" + match motion {
+          :blinking => "{[" ", "_"][tick % 2]}"
+          :ticking => "{tick % 10}"
+          :coloring => "\u{1b}[4{tick % 2}m \u{1b}[m"
+          :synchronized => "\u{1b}[?2026h{tick % 10}\u{1b}[?2026l"
+          :slowly_synchronized => "\u{1b}[?2026h{tick % 10}"
+        },
+      )
+    )
+
+    if motion == :slowly_synchronized { cues.push(prints(at + 30ms, "\u{1b}[?2026l")) }
+  }
+
+  cues
+}
 
 // Which screens are watched, and for how long.
 
@@ -96,4 +124,39 @@ test "blinking can't hide in updates that follow each other with no gap" {
   })
 
   expect play(app(blinks)).shown == changed_late
+}
+
+// A size's verdict, whatever the plan.
+
+test "a screen that never pauses for over a second is unsettled, whatever the plan" (
+  motion: Motion,
+  pauses: (Pause, Pause, Pause),
+  settings: Settings,
+) {
+  expect try_recording(moving(motion, pauses), settings).verdict == :unsettled
+}
+
+test "a screen that only moves in a changeable region is judged like a still one" (
+  motion: Motion,
+  pauses: (Pause, Pause, Pause),
+  settings: Settings,
+) {
+  lines = "changeable rows 2 columns 3"
+  cues = moving(motion, pauses)
+  tried = try_recording(cues, settings, lines)
+  expect tried == try_recording(cues[..1], settings, lines)
+  expect tried.verdict
+    == if settings.request is :absent_label | :broken_claim { :failed } else { :passed }
+}
+
+test "the watch adds at most 1.2 seconds, and changes no outcome, if only a changeable cell moves" (
+  motion: Motion,
+  pauses: (Pause, Pause, Pause),
+  settings: Settings,
+) {
+  lines = "{settings.lines()}\nchangeable rows 2 columns 3"
+  watched = play(Playback(moving(motion, pauses), settings.is_busy), lines, :fresh, "8x2")
+  unwatched = play(Playback(moving(motion, pauses), settings.is_busy), lines, :fresh_again, "8x2")
+  expect watched.outcomes == unwatched.outcomes
+  expect watched.took - unwatched.took <= 1200ms
 }
