@@ -1,6 +1,7 @@
 #!/bin/sh
 # On a real terminal, a blinking screen is unsettled at every size, and no resize is blamed for it.
 set -e
+. "$(dirname "$0")/helpers.sh"
 
 cat > app.sh <<'APP'
 printf '\033[?1049hSearch:'
@@ -13,11 +14,9 @@ APP
 # Takes a line for the plan, the exit code and the summary.
 check() {
   printf 'run sh app.sh\ncolumns 40 60 80\nrows 10 24\ntimeout 30s\n%s\n' "$1" > plan
-  status=0
-  "$PROGRAM" plan --jobs 6 > out || status=$?
-  if [ "$status" != "$2" ] || ! grep -qF "$3" out || grep -q differs out; then
-    echo "with '$1', it exited with $status and printed:"; cat out; exit 1
-  fi
+  try --jobs 6
+  expect_report "$2" "$3"
+  ! grep -q differs out || give_up
 }
 
 check '' 1 '6 sizes: 0 passed, 6 never settled.'
@@ -35,7 +34,8 @@ while :; do
 done
 APP
 printf 'run sh app.sh\nsizes 40x10 60x10\ntimeout 2s\nchangeable rows 1 columns 9\n' > plan
-"$PROGRAM" plan --only 40x10 > out || { cat out; exit 1; }
+try --only 40x10
+expect_success
 
 # It begins each update in the same write that ends the last.
 cat > app.sh <<'APP'
@@ -44,4 +44,5 @@ while :; do
   for mark in _ ' '; do printf '\033[?2026l\033[?2026h\033[1;9H%s' "$mark"; sleep 0.02; done
 done
 APP
-"$PROGRAM" plan --only 40x10 > out || { cat out; exit 1; }
+try --only 40x10
+expect_success

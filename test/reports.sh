@@ -1,13 +1,12 @@
 #!/bin/sh
 # Real programs with known flaws get exactly these reports.
 set -e
+. "$(dirname "$0")/helpers.sh"
 
 # Takes the options. The report comes on standard input.
 reports() {
-  status=0
-  "$PROGRAM" plan "$@" < /dev/null > out || status=$?
-  diff - out
-  test "$status" = 1
+  try "$@" < /dev/null
+  diff - out && test "$status" = 1 || give_up
 }
 
 # It draws in bold once it has been wide, which only the planned route shows.

@@ -1,24 +1,14 @@
 #!/bin/sh
 # Real programs go on to further screens after the resizing.
 set -e
-examples=$(dirname "$0")/../examples
-cp "$examples/todo.py" .
+. "$(dirname "$0")/helpers.sh"
 
-# Takes a flaw of the example program, the exit code and the summary.
-check() {
-  sed "s|^run .*|run python3 todo.py $1|; s|^columns .*|columns 30 50|" "$examples/todo.plan" > plan
-  echo 'timeout 30s' >> plan
-  status=0
-  "$PROGRAM" plan --jobs 4 > out || status=$?
-  if [ "$status" != "$2" ] || ! grep -qF "$3" out; then
-    echo "with the flaw '$1', it exited with $status and printed:"; cat out; exit 1
-  fi
-}
-
-check '' 0 '4 sizes: 4 passed.'
+try_example '' 30s
+expect_report 0 '4 sizes: 4 passed.'
 
 # Only the help box is at fault, so its name comes straight after each size.
-check misplaced 1 '4 sizes: 0 passed, 4 failed.'
+try_example misplaced 30s
+expect_report 1 '4 sizes: 0 passed, 4 failed.'
 test "$(grep -A 1 '^[0-9x]* FAIL$' out | grep -c '^  then Help box$')" = 4
 grep -qF "      centered Help: it's off center" out
 
@@ -53,5 +43,5 @@ via 20x9
 timeout 30s
 PLAN
 
-"$PROGRAM" plan --jobs 2 > out || { cat out; exit 1; }
-grep -q '2 sizes: 2 passed' out
+try --jobs 2
+expect_report 0 '2 sizes: 2 passed'
