@@ -100,6 +100,7 @@ pub fn Settling.see_frame(edit self, take screen: Screen, changeable: [Region], 
 // Takes whether more may follow the output that this look has read.
 pub fn Settling.see_flow(edit self, may_have_more: Bool, now: Duration) {
   claim (@flow == :paused) == not may_have_more
+  claim identical(self, Settling { ..old self, flow: @flow, has_caught_up: @has_caught_up })
 
   if not may_have_more {
     @pause()
@@ -112,6 +113,7 @@ pub fn Settling.see_flow(edit self, may_have_more: Bool, now: Duration) {
 // takes one more look to tell.
 pub fn Settling.see_silence(edit self) {
   claim (@flow == :paused) == (old @flow != :draining)
+  claim identical(self, Settling { ..old self, flow: @flow, has_caught_up: @has_caught_up })
 
   if @flow == :draining { @flow = :coming } else { @pause() }
 }
